@@ -1,0 +1,3 @@
+# fitline
+
+A Stet package that fits prioritised segments of text into one line of a given width.
