@@ -1,0 +1,64 @@
+import sim
+import tasks
+import unicode
+
+fn graphemes(text: Str) -> List<Str> { unicode.graphemes(text).list() }
+
+// Fits a line for a terminal.
+fn line(segments: [Segment], width: Int, separator: Str = " ") -> Text {
+  fit(segments, width, graphemes, unicode.display_width, separator)
+}
+
+fn plain(text: Str, priority: Int = 0) -> Segment { Segment { text, priority } }
+
+test "a line that fits comes back unchanged" {
+  segments = [plain("one", 2), plain("two", 1), plain("three", 3)]
+  expect line(segments, each(17, 18, Int.max_value()), " | ") == "one | two | three"
+}
+
+test "the least important are dropped first, and the rest keep their order" {
+  segments = [plain("one", 2), plain("two", 1), plain("three", 3)]
+  expect line(segments, each(11, 16), " | ") == "one | three"
+  expect line(segments, each(5, 10), " | ") == "three"
+}
+
+test "a less important segment doesn't take the place of one that can't fit" {
+  expect line([plain("a", 1), plain("important", 2)], 8) == ""
+}
+
+test "among equals, the earlier are kept, and one that can't fit is passed over" {
+  expect line([plain("aa"), plain("bb"), plain("cc")], 7) == "aa bb"
+  expect line([plain("aa"), plain("much too wide"), plain("cc")], 7) == "aa cc"
+}
+
+test "with no room or no segments, the line is empty" {
+  expect line([plain("a")], each(0, -1, Int.min_value())) == ""
+  expect line([], each(-1, 0, 5)) == ""
+}
+
+test "an empty segment keeps its separator" {
+  expect line([plain("a"), plain(""), plain("b")], 4, "|") == "a||b"
+}
+
+test "any Int is a priority" {
+  segments = [plain("low", Int.min_value()), plain("high", Int.max_value())]
+  expect line(segments, 8) == "low high" and line(segments, 7) == "high"
+}
+
+test "widths come from the caller, for separators too" {
+  segments = [plain("日本"), plain("e\u{301}")]
+  expect line(segments, 7, "・") == "日本・e\u{301}"
+  expect line(segments, 6, "・") == "日本"
+}
+
+test "huge widths don't overflow" {
+  segments = [plain("a", 1), plain("b".repeat(1000))]
+  expect fit(segments, Int.max_value(), graphemes, _ => 1 << 55) == "a"
+}
+
+test "a split that loses text is a panic, and not a wrong line" {
+  sim.allow_panics(1)
+  expect tasks.isolated(
+    () => fit([plain("a b")], 9, text => text.words().list(), _ => 1)
+  ) fails tasks.StopReport { .. }
+}
