@@ -9,6 +9,8 @@ import ./phrase { Phrase }
 pub data Segment {
   text: Text,
   priority: Int = 0,  // A higher number is more important.
+  // Other wordings, in any order. If the text doesn't fit, the widest of these that does is used.
+  shorter: List<Text> = [],
 }
 
 // Joins the segments into a line that's at most `width` wide, and may be empty. The least important
@@ -29,5 +31,9 @@ pub fn fit(
 }
 
 fn Segment.forms(self, split: fn(Str) -> List<Str>, measure: fn(Str) -> Size) -> Forms {
-  Forms { priority: @priority, full: Phrase.measured(@text, split, measure) }
+  Forms {
+    priority: @priority,
+    full: Phrase.measured(@text, split, measure),
+    shorter: @shorter.map(wording => Phrase.measured(wording, split, measure)),
+  }
 }

@@ -62,3 +62,32 @@ test "a split that loses text is a panic, and not a wrong line" {
     () => fit([plain("a b")], 9, text => text.words().list(), _ => 1)
   ) fails tasks.StopReport { .. }
 }
+
+fn weekday(priority: Int = 0) -> Segment {
+  Segment { text: "Wednesday", priority, shorter: ["W", "Weds", "Wed"] }
+}
+
+test "the widest wording that fits is used, in whatever order they're listed" {
+  expect [9, 8, 4, 3, 2, 1, 0].map(width => line([weekday()], width))
+    == ["Wednesday", "Weds", "Weds", "Wed", "W", "W", ""]
+}
+
+test "of wordings that are equally wide, the first is used" {
+  expect line([Segment { text: "Thursday", shorter: ["Thu", "Thr"] }], each(3, 7)) == "Thu"
+}
+
+test "a wording that's no narrower than the text is never used" {
+  segment = Segment { text: "May", shorter: ["Mai", "month five"] }
+  expect line([segment], each(3, 20)) == "May" and line([segment], 2) == ""
+}
+
+test "a less important segment shrinks and is dropped before a more important one shrinks" {
+  segments = [weekday(1), Segment { text: "January", priority: 2, shorter: ["Jan"] }]
+  expect [17, 16, 9, 8, 6].map(width => line(segments, width))
+    == ["Wednesday January", "Weds January", "W January", "January", "Jan"]
+}
+
+test "equals all shrink before one of them is dropped" {
+  segments = [weekday(), Segment { text: "January", shorter: ["Jan"] }]
+  expect line(segments, 5) == "W Jan" and line(segments, 4) == "Weds"
+}

@@ -11,19 +11,41 @@ pub fn arrange(segments: [Forms], width: Int, gap: Width) -> List<Phrase?> {
 
   budget = width + gap
   contested = contested_priority(segments, budget, gap)
-  var parts = List<Phrase?>(), spare = budget - cost_above(segments, contested, gap)
-  for segment in segments {
-    if segment.priority > contested {
-      parts.push(segment.full)
-    } else if segment.priority == contested and segment.full.width + gap <= spare {
-      parts.push(segment.full)
-      spare -= segment.full.width + gap
-    } else {
-      parts.push(none)
-    }
+  var layout = Layout {
+    parts: segments.map(segment => if segment.priority > contested { segment.full } else { none }),
+    spare: budget - cost_above(segments, contested, gap),
   }
 
-  parts
+  // Equals all get their narrowest form before any gets more, so they shrink before one is dropped.
+  for at, segment in segments {
+    if segment.priority == contested { layout.admit(at, segment.narrowest(), gap) }
+  }
+
+  for at, segment in segments {
+    if segment.priority == contested { layout.widen(at, segment, layout.spare) }
+  }
+
+  layout.parts
+}
+
+// What each segment shows so far, and how much of the budget is unspent.
+type Layout { parts: List<Phrase?>, spare: Width }
+
+// Adds a segment to the line, if there's room for it.
+fn Layout.admit(edit self, at: Int, take form: Phrase, gap: Width) {
+  if form.width + gap > @spare { return }
+  @spare -= form.width + gap
+  @parts[at] = form
+}
+
+// Gives a segment that's on the line its best form that takes at most `extra` more room.
+fn Layout.widen(edit self, at: Int, segment: Forms, extra: Width) {
+  from segment
+
+  width = @parts[at]?.width else return
+  form = segment.best_within(width + extra) else return
+  @spare -= form.width - width
+  @parts[at] = form
 }
 
 // Returns the priority at which the room runs out, or the lowest if it never does. Segments above
