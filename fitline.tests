@@ -5,8 +5,8 @@ import unicode
 fn graphemes(text: Str) -> List<Str> { unicode.graphemes(text).list() }
 
 // Fits a line for a terminal.
-fn line(segments: [Segment], width: Int, separator: Str = " ") -> Text {
-  fit(segments, width, graphemes, unicode.display_width, separator)
+fn line(segments: [Segment], width: Int, separator: Str = " ", ellipsis: Str = "…") -> Text {
+  fit(segments, width, graphemes, unicode.display_width, separator, ellipsis)
 }
 
 fn plain(text: Str, priority: Int = 0) -> Segment { Segment { text, priority } }
@@ -90,4 +90,57 @@ test "a less important segment shrinks and is dropped before a more important on
 test "equals all shrink before one of them is dropped" {
   segments = [weekday(), Segment { text: "January", shorter: ["Jan"] }]
   expect line(segments, 5) == "W Jan" and line(segments, 4) == "Weds"
+}
+
+fn cuttable(text: Str, cut: Place) -> Segment { Segment { text, cut } }
+
+// The line at each width from `widest` down to 1.
+fn shrinking(segment: Segment, widest: Int) -> List<Text> {
+  List.filled_by(widest, less => line([segment], widest - less))
+}
+
+test "an ellipsis replaces the part that the segment names, and never stands alone" {
+  expect shrinking(cuttable("abcde", :start), 5) == ["abcde", "…cde", "…de", "…e", ""]
+  expect shrinking(cuttable("abcde", :middle), 5) == ["abcde", "ab…e", "a…e", "", ""]
+  expect shrinking(cuttable("abcde", :end), 5) == ["abcde", "abc…", "ab…", "a…", ""]
+}
+
+test "an accent stays with its letter, and a flag or a family stays whole" {
+  expect line([cuttable("re\u{301}sume\u{301}", :end)], 3) == "re\u{301}…"
+  expect line([cuttable("re\u{301}sume\u{301}", :start)], 2) == "…e\u{301}"
+  expect line([cuttable("🇫🇷🇩🇪🇯🇵", :start)], each(3, 4)) == "…🇯🇵"
+  family = "👩\u{200d}👩\u{200d}👧"
+  expect line([cuttable(family.repeat(3), :middle)], 5) == "{family}…{family}"
+}
+
+test "a wide character that doesn't fit leaves its room to the other side, or unused" {
+  expect line([cuttable("日本語です", :end)], each(5, 6)) == "日本…"
+  expect line([cuttable("a日本語xyz", :middle)], 4) == "a…yz"
+}
+
+test "a character with no width doesn't count as something to read" {
+  expect shrinking(cuttable("\u{200b}abc", :end), 2) == ["\u{200b}a…", ""]
+  expect shrinking(cuttable("abcd\u{200b}", :middle), 3) == ["a…d\u{200b}", "", ""]
+}
+
+test "the ellipsis is measured like any other text, and may be empty" {
+  segment = cuttable("abcdef", :end)
+  expect line([segment], 5, ellipsis: "...") == "ab..."
+  expect line([segment], 3, ellipsis: "...") == ""
+  expect line([segment], 3, ellipsis: "") == "abc"
+}
+
+test "a text that's no wider than its cut stays whole" {
+  expect line([cuttable("ab", :end), cuttable("wxyz", :end)], 7, ellipsis: "...") == "ab wxyz"
+  expect line([cuttable("ab", :end), cuttable("wxyz", :end)], 5) == "ab w…"
+}
+
+test "a whole wording is preferred to a cut, and only the narrowest is cut" {
+  oil = Segment { text: "Extra Virgin Olive Oil", shorter: ["Olive Oil", "Virgin Oil"], cut: :end }
+  expect [21, 9, 8].map(width => line([oil], width)) == ["Virgin Oil", "Olive Oil", "Olive O…"]
+}
+
+test "widths can be in a proportional font's units" {
+  expect fit([cuttable("iiiiWWWW", :middle)], 50, graphemes, c => if c == "W" { 20 } else { 5 })
+    == "iiii…W"
 }

@@ -1,19 +1,33 @@
 // The forms in which one segment can be shown.
+import ./cuts { Place }
 import ./phrase { Phrase, Width }
 
-pub data Forms { priority: Int, full: Phrase, shorter: List<Phrase> }
-
-// Returns the form that takes the least room.
-pub fn Forms.narrowest(self) -> Phrase {
-  if @shorter.min_by(wording => wording.width) is some(wording) and wording.width < @full.width {
-    return wording
-  }
-
-  @full
+pub data Forms {
+  priority: Int,
+  full: Phrase,
+  shorter: List<Phrase>,
+  cut: Place?,
+  ellipsis: read Phrase,
 }
 
-// Returns the best form that's at most `room` wide: the full text, or else the widest wording.
+// Returns the form that takes the least room. A whole wording wins a tie with a cut.
+pub fn Forms.narrowest(self) -> Phrase {
+  wording = @narrowest_wording()
+  place = @cut else return wording
+  cut = cuts.narrowest(wording, place, @ellipsis) else return wording
+  if cut.width < wording.width { cut } else { wording }
+}
+
+// Returns the best form that's at most `room` wide: the full text, or else the widest wording, or
+// else as much as fits of the narrowest wording.
 pub fn Forms.best_within(self, room: Width) -> Phrase? {
   if @full.width <= room { return @full }
-  @shorter.filter(wording => wording.width <= room).max_by(wording => wording.width)
+  fitting = @shorter.filter(wording => wording.width <= room)
+  if fitting.max_by(wording => wording.width) is some(widest) { return widest }
+  cuts.widest_within(@narrowest_wording(), try @cut, @ellipsis, room)
+}
+
+fn Forms.narrowest_wording(self) -> read Phrase {
+  shortest = @shorter.min_by(wording => wording.width) else return @full
+  if shortest.width < @full.width { shortest } else { @full }
 }

@@ -9,8 +9,12 @@ pub data Character { text: Str, width: Size }
 pub type Phrase { pub readonly characters: List<Character>, pub readonly width: Width }
 
 pub fn Phrase.new(take characters: List<Character>) -> Phrase {
-  width = characters.sum(character => Width(character.width))
+  width = total_width(characters)
   Phrase { characters, width }
+}
+
+pub fn total_width(characters: [Character]) -> Width {
+  characters.sum(character => Width(character.width))
 }
 
 pub fn Phrase.measured(text: Str, split: fn(Str) -> List<Str>, measure: fn(Str) -> Size) -> Phrase {

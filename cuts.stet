@@ -1,0 +1,58 @@
+// Replaces the start, the middle or the end of a phrase with an ellipsis.
+import ./phrase { Phrase, Width, total_width }
+
+// The part of a text that an ellipsis replaces.
+pub type Place = start | middle | end
+
+// The characters before `head` and those from `tail` on are kept, and those between are removed.
+type Cut { head: Int, tail: Int }
+
+// Keeps as little as a cut may, or returns none if the phrase is too short to cut.
+pub fn narrowest(phrase: Phrase, place: Place, ellipsis: Phrase) -> Phrase? {
+  (try deepest_cut(phrase, place)).apply(phrase, ellipsis)
+}
+
+// Keeps as much as fits in `room`, or returns none if even the narrowest cut is too wide. A cut in
+// the middle adds each character to the side that's narrower so far.
+pub fn widest_within(phrase: Phrase, place: Place, ellipsis: Phrase, room: Width) -> Phrase? {
+  characters = phrase.characters
+  var cut = try deepest_cut(phrase, place)
+  var head_width = total_width(characters[..cut.head])
+  var tail_width = total_width(characters[cut.tail..])
+  if head_width + ellipsis.width + tail_width > room { return none }
+
+  while cut.head + 1 < cut.tail {
+    spare = room - (head_width + ellipsis.width + tail_width)
+    head_can_grow = place != :start and characters[cut.head].width <= spare
+    tail_can_grow = place != :end and characters[cut.tail - 1].width <= spare
+    if head_can_grow and (head_width <= tail_width or not tail_can_grow) {
+      head_width += characters[cut.head].width
+      cut.head += 1
+    } else if tail_can_grow {
+      cut.tail -= 1
+      tail_width += characters[cut.tail].width
+    } else {
+      break
+    }
+  }
+
+  cut.apply(phrase, ellipsis)
+}
+
+// Each side that stays keeps a character that has some width. Otherwise the reader would see a bare
+// ellipsis, or a cut in the middle that looks like one at the start or the end.
+fn deepest_cut(phrase: Phrase, place: Place) -> Cut? {
+  first = try phrase.characters.find_where(character => character.width > 0)
+  last = try phrase.characters.find_last_where(character => character.width > 0)
+  cut = match place {
+    :start => Cut { head: 0, tail: last }
+    :middle => Cut { head: first + 1, tail: last }
+    :end => Cut { head: first + 1, tail: phrase.characters.size }
+  }
+
+  if cut.head < cut.tail { cut } else { none }
+}
+
+fn Cut.apply(self, phrase: Phrase, ellipsis: Phrase) -> Phrase {
+  Phrase.new(phrase.characters[..@head] + ellipsis.characters + phrase.characters[@tail..])
+}
