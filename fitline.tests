@@ -144,3 +144,26 @@ test "widths can be in a proportional font's units" {
   expect fit([cuttable("iiiiWWWW", :middle)], 50, graphemes, c => if c == "W" { 20 } else { 5 })
     == "iiii…W"
 }
+
+test "equals share the room evenly, and the earlier gets an odd column" {
+  segments = [cuttable("abcdefgh", :end), cuttable("stuvwxyz", :start)]
+  expect line(segments, 11) == "abcd… …wxyz" and line(segments, 12) == "abcde… …wxyz"
+}
+
+test "an equal that needs less than its share stays whole, and the others divide the rest" {
+  segments = [cuttable("abcdefghij", :end), cuttable("main", :end), cuttable("0123456789", :end)]
+  expect line(segments, 18) == "abcde… main 01234…"
+}
+
+test "room that no share could use goes to the first equal that can use it" {
+  segments = [
+    Segment { text: "Wednesday", shorter: ["Wed"] },
+    Segment { text: "the sixth of January", shorter: ["6/1"] },
+  ]
+
+  expect line(segments, 13) == "Wednesday 6/1" and line(segments, 12) == "Wed 6/1"
+}
+
+test "when an equal is dropped, the others get its room" {
+  expect line([cuttable("abcdefgh", :end), plain("12:30")], 7) == "abcdef…"
+}

@@ -17,25 +17,45 @@ pub fn arrange(segments: [Forms], width: Int, gap: Width) -> List<Phrase?> {
   }
 
   // Equals all get their narrowest form before any gets more, so they shrink before one is dropped.
+  var sharers = List<Sharer>()
   for at, segment in segments {
-    if segment.priority == contested { layout.admit(at, segment.narrowest(), gap) }
+    if segment.priority != contested { continue }
+    form = segment.narrowest()
+    need = segment.full.width - form.width
+    if layout.admit(at, form, gap) { sharers.push(Sharer { at, need }) }
   }
 
-  for at, segment in segments {
-    if segment.priority == contested { layout.widen(at, segment, layout.spare) }
-  }
-
+  layout.share_spare(segments, sharers)
   layout.parts
 }
+
+// A segment that's on the line in its narrowest form, and the room that it needs to be in full.
+type Sharer { at: Int, need: Width }
 
 // What each segment shows so far, and how much of the budget is unspent.
 type Layout { parts: List<Phrase?>, spare: Width }
 
-// Adds a segment to the line, if there's room for it.
-fn Layout.admit(edit self, at: Int, take form: Phrase, gap: Width) {
-  if form.width + gap > @spare { return }
+// Adds a segment to the line, or returns false if there's no room for it.
+fn Layout.admit(edit self, at: Int, take form: Phrase, gap: Width) -> Bool {
+  if form.width + gap > @spare { return false }
   @spare -= form.width + gap
   @parts[at] = form
+  true
+}
+
+// Offers the sharers equal parts of the spare room. Those that need least go first, so that what
+// they don't use is shared by the rest.
+fn Layout.share_spare(edit self, segments: [Forms], sharers: [Sharer]) {
+  from segments
+
+  for done, sharer in sharers.sorted_by(each => each.need) {
+    waiting = sharers.size - done
+    share = (@spare + waiting - 1) / waiting  // Rounds up.
+    @widen(sharer.at, segments[sharer.at], share)
+  }
+
+  // A wording or a wide character that didn't fit in a share may fit in what all of them left.
+  for sharer in sharers { @widen(sharer.at, segments[sharer.at], @spare) }
 }
 
 // Gives a segment that's on the line its best form that takes at most `extra` more room.
