@@ -1,0 +1,170 @@
+// Compares the package with a slow, plain model of its rules, on generated lines. The model works
+// on lists of glyphs with known widths, and calls nothing in the package.
+import fitline { Place, Segment, fit }
+import unicode
+
+table Glyph | text: Str  | width: Int {
+  a         | "a"        | 1
+  b         | "b"        | 1
+  dot       | "."        | 1
+  accented  | "e\u{301}" | 1
+  wide      | "日"       | 2
+  flag      | "🇫🇷"       | 2
+  invisible | "\u{200b}" | 0
+}
+
+type Glyphs = List<Glyph>
+type Rank = Int where 0 <= it <= 2  // With only three, ties are common.
+type Mark = List<Glyph> where it.size <= 3
+
+data Item { text: Glyphs, priority: Rank, shorter: List<Glyphs>, cut: Place? }
+data Line { items: List<Item>, separator: Mark, ellipsis: Mark }
+
+fn text_of(glyphs: [Glyph]) -> Text { glyphs.map(glyph => glyph.text).join("") }
+fn width_of(glyphs: [Glyph]) -> Int { glyphs.sum(glyph => glyph.width) }
+
+fn Line.fitted(self, width: Int) -> Text {
+  segments = @items.map(item => Segment {
+    text: text_of(item.text),
+    priority: item.priority,
+    shorter: item.shorter.map(text_of),
+    cut: item.cut,
+  })
+
+  fit(
+    segments,
+    width,
+    text => unicode.graphemes(text).list(),
+    unicode.display_width,
+    text_of(@separator),
+    text_of(@ellipsis),
+  )
+}
+
+fn Line.joined(self, parts: [Glyphs?]) -> Glyphs { parts.filter_map(part => part).join(@separator) }
+fn Line.in_full(self) -> List<Glyphs?> { @items.map(item => some(item.text)) }
+fn Line.full_width(self) -> Int { width_of(@joined(@in_full())) }
+fn Line.spare(self, parts: [Glyphs?], width: Int) -> Int { width - width_of(@joined(parts)) }
+
+// The item's best form in `room`, which is found by trying one form after another.
+fn Line.best(self, item: Item, room: Int) -> Glyphs? {
+  if width_of(item.text) <= room { return item.text }
+  if item.shorter.sorted_by(each => -width_of(each)).first_where(each => width_of(each) <= room)
+      is some(wording) {
+    return wording
+  }
+
+  place = try item.cut
+  text = ([item.text].list() + item.shorter).sorted_by(width_of)[0]
+  var head = 0, tail = 0  // How many glyphs are kept at each end.
+  while place != :start and head < text.size and width_of(text.first_items(head)) == 0 { head += 1 }
+  while place != :end and tail < text.size and width_of(text.last_items(tail)) == 0 { tail += 1 }
+  var best = try @cut_within(text, head, tail, room)
+  loop {
+    longer_head = if place == :start { none } else { @cut_within(text, head + 1, tail, room) }
+    longer_tail = if place == :end { none } else { @cut_within(text, head, tail + 1, room) }
+    is_tails_turn = width_of(text.last_items(tail)) < width_of(text.first_items(head))
+    if longer_tail is some(longer) and (is_tails_turn or longer_head is none) {
+      best = longer
+      tail += 1
+    } else {
+      best = longer_head else return best
+      head += 1
+    }
+  }
+}
+
+fn Line.cut_within(self, text: [Glyph], head: Int, tail: Int, room: Int) -> Glyphs? {
+  cut = text.first_items(head) + @ellipsis + text.last_items(tail)
+  if head + tail < text.size and width_of(cut) <= room { cut } else { none }
+}
+
+fn Line.narrowest(self, item: Item) -> Glyphs {
+  var room = 0
+  loop {
+    if @best(item, room) is some(form) { return form }
+    room += 1
+  }
+}
+
+// Starts from the whole line, and takes from one priority after another until it fits.
+fn Line.modeled(self, width: Int) -> Glyphs {
+  var parts = @in_full()
+  for priority in 0..=2 {
+    if @spare(parts, width) >= 0 { break }
+    for at, item in @items {
+      if item.priority == priority { parts[at] = none }
+    }
+
+    if @spare(parts, width) >= 0 { @refill(edit parts, priority, width) }
+  }
+
+  @joined(parts)
+}
+
+// Puts back as much as fits of the items that have this priority.
+fn Line.refill(self, edit parts: List<Glyphs?>, priority: Int, width: Int) {
+  var kept = List<Int>()
+  for at, item in @items {
+    if item.priority != priority { continue }
+    parts[at] = @narrowest(item)
+    if @spare(parts, width) >= 0 { kept.push(at) } else { parts[at] = none }
+  }
+
+  by_need = kept.sorted_by(at => width_of(@items[at].text) - width_of(@narrowest(@items[at])))
+  for done, at in by_need {
+    share = @spare(parts, width).ceil_div(kept.size - done)
+    parts[at] = @best(@items[at], width_of(@narrowest(@items[at])) + share)
+  }
+
+  for at in kept {
+    shown = parts[at] else panic("a kept item is on the line")
+    parts[at] = @best(@items[at], width_of(shown) + @spare(parts, width))
+  }
+}
+
+// Picks a width from just below 0 to just above the whole line's, where the fitting has work to do.
+fn Line.width_for(self, pick: u16) -> Int { Int(pick) % (@full_width() + 3) - 1 }
+
+test "a line is fitted as the model fits it" (line: Line, picks: [u16; 4]) {
+  for pick in picks {
+    width = line.width_for(pick)
+    expect line.fitted(width) == text_of(line.modeled(width))
+  }
+}
+
+test "the returned text, measured afresh, is whole glyphs and isn't too wide" (
+  line: Line,
+  pick: u16,
+) {
+  width = line.width_for(pick)
+  fitted = line.fitted(width)
+  expect fitted.is_empty() or unicode.display_width(fitted) <= width
+  expect unicode.graphemes(fitted).all(each => Glyph.all.any(glyph => glyph.text == each))
+}
+
+test "a line that fits exactly is unchanged" (line: Line) {
+  expect line.fitted(line.full_width()) == text_of(line.joined(line.in_full()))
+}
+
+test "every small line of three segments is fitted as the model fits it" {
+  kinds: List<Item> = [
+    Item { text: [:a, :b, :a], priority: 0, shorter: [], cut: none },
+    Item { text: [:b, :wide, :a, :b], priority: 0, shorter: [[:b, :a], [:dot]], cut: none },
+    Item { text: [:wide, :accented, :b, :flag], priority: 0, shorter: [], cut: :middle },
+    Item { text: [:a, :a, :b, :b, :a], priority: 0, shorter: [[:b, :wide]], cut: :start },
+    Item { text: [:invisible, :a, :wide, :b], priority: 0, shorter: [], cut: :end },
+  ]
+
+  items = kinds + kinds.map(kind => Item { ..kind, priority: 1 })
+  for first in items {
+    for second in items {
+      for third in items {
+        line = Line { items: [first, second, third], separator: [:dot], ellipsis: [:dot] }
+        for width in 0..=line.full_width() {
+          expect line.fitted(width) == text_of(line.modeled(width))
+        }
+      }
+    }
+  }
+}
