@@ -15,6 +15,8 @@ pub fn narrowest(phrase: Phrase, place: Place, ellipsis: Phrase) -> Phrase? {
 // Keeps as much as fits in `room`, or returns none if even the narrowest cut is too wide. A cut in
 // the middle adds each character to the side that's narrower so far.
 pub fn widest_within(phrase: Phrase, place: Place, ellipsis: Phrase, room: Width) -> Phrase? {
+  claim if result is some(form) { form.width <= room }
+
   characters = phrase.characters
   var cut = try deepest_cut(phrase, place)
   var head_width = total_width(characters[..cut.head])
@@ -22,6 +24,11 @@ pub fn widest_within(phrase: Phrase, place: Place, ellipsis: Phrase, room: Width
   if head_width + ellipsis.width + tail_width > room { return none }
 
   while cut.head + 1 < cut.tail {
+    invariant 0 <= cut.head < cut.tail <= characters.size
+    invariant head_width == characters[..cut.head].sum(character => character.width)
+    invariant tail_width == characters[cut.tail..].sum(character => character.width)
+    invariant head_width + ellipsis.width + tail_width <= room
+
     spare = room - (head_width + ellipsis.width + tail_width)
     head_can_grow = place != :start and characters[cut.head].width <= spare
     tail_can_grow = place != :end and characters[cut.tail - 1].width <= spare

@@ -35,7 +35,7 @@ pub fn fit(
   between = Phrase.measured(separator, split, measure)
   mark = Phrase.measured(ellipsis, split, measure)
   measured = segments.map(segment => segment.forms(mark, split, measure))
-  phrase.join(layout.arrange(measured, width, between.width), between).text()
+  layout.line(measured, width, between).text()
 }
 
 fn Segment.forms(

@@ -21,6 +21,8 @@ pub fn Forms.narrowest(self) -> Phrase {
 // Returns the best form that's at most `room` wide: the full text, or else the widest wording, or
 // else as much as fits of the narrowest wording.
 pub fn Forms.best_within(self, room: Width) -> Phrase? {
+  claim if result is some(form) { form.width <= room }
+
   if @full.width <= room { return @full }
   fitting = @shorter.filter(wording => wording.width <= room)
   if fitting.max_by(wording => wording.width) is some(widest) { return widest }

@@ -3,16 +3,28 @@
 // Each segment that's shown is charged for its own width and one separator, called the gap. A line
 // has one separator fewer than that, so the budget is the line's width plus one gap.
 import ./forms { Forms }
-import ./phrase { Phrase, Width }
+import ./phrase { Phrase, Width, cost_of, join }
+
+// Fits the segments into one line.
+pub fn line(segments: [Forms], width: Int, separator: Phrase) -> Phrase {
+  claim result.width <= max(width, 0)
+
+  join(arrange(segments, width, separator.width), separator)
+}
 
 // Returns what to show for each segment, or none for one that's dropped.
-pub fn arrange(segments: [Forms], width: Int, gap: Width) -> List<Phrase?> {
+fn arrange(segments: [Forms], width: Int, gap: Width) -> List<Phrase?> {
+  require gap >= 0
+  claim cost_of(result, gap) <= max(width, 0) + gap
+
   if width < 0 or segments.is_empty() { return segments.map(_ => none) }
 
   budget = width + gap
   contested = contested_priority(segments, budget, gap)
   var layout = Layout {
     parts: segments.map(segment => if segment.priority > contested { segment.full } else { none }),
+    gap,
+    budget,
     spare: budget - cost_above(segments, contested, gap),
   }
 
@@ -22,7 +34,7 @@ pub fn arrange(segments: [Forms], width: Int, gap: Width) -> List<Phrase?> {
     if segment.priority != contested { continue }
     form = segment.narrowest()
     need = segment.full.width - form.width
-    if layout.admit(at, form, gap) { sharers.push(Sharer { at, need }) }
+    if layout.admit(at, form) { sharers.push(Sharer { at, need }) }
   }
 
   layout.share_spare(segments, sharers)
@@ -33,12 +45,15 @@ pub fn arrange(segments: [Forms], width: Int, gap: Width) -> List<Phrase?> {
 type Sharer { at: Int, need: Width }
 
 // What each segment shows so far, and how much of the budget is unspent.
-type Layout { parts: List<Phrase?>, spare: Width }
+type Layout { parts: List<Phrase?>, gap: Width, budget: Width, spare: Width }
+  claim @spare >= 0 and cost_of(@parts, @gap) + @spare == @budget
 
 // Adds a segment to the line, or returns false if there's no room for it.
-fn Layout.admit(edit self, at: Int, take form: Phrase, gap: Width) -> Bool {
-  if form.width + gap > @spare { return false }
-  @spare -= form.width + gap
+fn Layout.admit(edit self, at: Int, take form: Phrase) -> Bool {
+  require @parts[at] is none
+
+  if form.width + @gap > @spare { return false }
+  @spare -= form.width + @gap
   @parts[at] = form
   true
 }
@@ -61,6 +76,7 @@ fn Layout.share_spare(edit self, segments: [Forms], sharers: [Sharer]) {
 // Gives a segment that's on the line its best form that takes at most `extra` more room.
 fn Layout.widen(edit self, at: Int, segment: Forms, extra: Width) {
   from segment
+  require 0 <= extra <= @spare
 
   width = @parts[at]?.width else return
   form = segment.best_within(width + extra) else return

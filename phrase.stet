@@ -7,13 +7,18 @@ pub type Width = i128
 pub data Character { text: Str, width: Size }
 
 pub type Phrase { pub readonly characters: List<Character>, pub readonly width: Width }
+  claim @width == @characters.sum(character => character.width)
 
 pub fn Phrase.new(take characters: List<Character>) -> Phrase {
+  claim identical(result.characters, old characters)
+
   width = total_width(characters)
   Phrase { characters, width }
 }
 
 pub fn total_width(characters: [Character]) -> Width {
+  claim result == characters.sum(character => character.width)
+
   characters.sum(character => Width(character.width))
 }
 
@@ -33,8 +38,20 @@ pub fn Phrase.text(self) -> Text {
 
 // Joins the phrases that are there, with a separator between each pair.
 pub fn join(parts: [Phrase?], separator: Phrase) -> Phrase {
+  claim result.width == max(cost_of(parts, separator.width) - separator.width, 0)
+
   var characters = List<Character>(), is_first = true
-  for part in parts {
+  for at, part in parts {
+    invariant is_first == parts[..at].all(each => each is none)
+    invariant if is_first {
+      characters.size == 0 and cost_of(parts[..at], separator.width) == 0
+    }
+
+    invariant if not is_first {
+      characters.sum(character => character.width) + separator.width
+        == cost_of(parts[..at], separator.width)
+    }
+
     phrase = part else continue
     if not is_first { characters.extend(separator.characters) }
     characters.extend(phrase.characters)
@@ -42,4 +59,9 @@ pub fn join(parts: [Phrase?], separator: Phrase) -> Phrase {
   }
 
   Phrase.new(characters)
+}
+
+// The width of the phrases that are there, with a gap after each.
+pub spec fn cost_of(parts: [Phrase?], gap: Int) -> Int {
+  parts.sum(part => if part is some(phrase) { phrase.width + gap } else { 0 })
 }
