@@ -15,12 +15,31 @@ pub fn line(segments: [Forms], width: Int, separator: Phrase) -> Phrase {
 // Returns what to show for each segment, or none for one that's dropped.
 fn arrange(segments: [Forms], width: Int, gap: Width) -> List<Phrase?> {
   require gap >= 0
+  claim result.size == segments.size
   claim cost_of(result, gap) <= max(width, 0) + gap
 
-  if width < 0 or segments.is_empty() { return segments.map(_ => none) }
+  // A segment loses nothing while a less important one is on the line.
+  claim every at, segment in segments {
+    every other, lesser in segments {
+      if lesser.priority < segment.priority and result[other] is not none {
+        identical(result[at], some(segment.full))
+      }
+    }
+  }
+
+  // A segment loses nothing if there's room for all that are at least as important.
+  claim every at, segment in segments {
+    if width >= 0 and full_cost(segments, segment.priority, gap) <= width + gap {
+      identical(result[at], some(segment.full))
+    }
+  }
+
+  if width < 0 { return segments.map(_ => none) }
 
   budget = width + gap
   contested = contested_priority(segments, budget, gap)
+    else return segments.map(segment => some(segment.full))
+
   var layout = Layout {
     parts: segments.map(segment => if segment.priority > contested { segment.full } else { none }),
     gap,
@@ -31,6 +50,19 @@ fn arrange(segments: [Forms], width: Int, gap: Width) -> List<Phrase?> {
   // Equals all get their narrowest form before any gets more, so they shrink before one is dropped.
   var sharers = List<Sharer>()
   for at, segment in segments {
+    invariant layout.parts.size == segments.size and layout.gap == gap and layout.budget == budget
+    invariant every sharer in sharers {
+      0 <= sharer.at < segments.size and segments[sharer.at].priority == contested
+    }
+
+    invariant every i, each in segments {
+      if each.priority > contested { identical(layout.parts[i], some(each.full)) }
+    }
+
+    invariant every i, each in segments {
+      if each.priority < contested { layout.parts[i] is none }
+    }
+
     if segment.priority != contested { continue }
     form = segment.narrowest()
     need = segment.full.width - form.width
@@ -38,6 +70,12 @@ fn arrange(segments: [Forms], width: Int, gap: Width) -> List<Phrase?> {
   }
 
   layout.share_spare(segments, sharers)
+  prove every segment in segments {
+    if segment.priority <= contested { full_cost(segments, segment.priority, gap) > budget }
+  } by {
+    more_segments_cost_more(segments, segment.priority, contested, gap)
+  }
+
   layout.parts
 }
 
@@ -62,6 +100,10 @@ fn Layout.admit(edit self, at: Int, take form: Phrase) -> Bool {
 // they don't use is shared by the rest.
 fn Layout.share_spare(edit self, segments: [Forms], sharers: [Sharer]) {
   from segments
+  claim @parts.size == old @parts.size
+  claim every at in 0..@parts.size {
+    identical(@parts[at], old @parts[at]) or any sharer in sharers { sharer.at == at }
+  }
 
   for done, sharer in sharers.sorted_by(each => each.need) {
     waiting = sharers.size - done
@@ -84,16 +126,69 @@ fn Layout.widen(edit self, at: Int, segment: Forms, extra: Width) {
   @parts[at] = form
 }
 
-// Returns the priority at which the room runs out, or the lowest if it never does. Segments above
-// it are shown in full, those below it are dropped, and those that have it share what's left.
-fn contested_priority(segments: [Forms], budget: Width, gap: Width) -> Int {
-  require not segments.is_empty(), budget >= 0
+// Returns the priority at which the room runs out, or none if everything fits. Segments above it
+// are shown in full, those below it are dropped, and those that have it share what's left.
+fn contested_priority(segments: [Forms], budget: Width, gap: Width) -> Int? {
+  require budget >= 0, gap >= 0
+  claim if result is some(contested) {
+    full_cost(segments, contested + 1, gap) <= budget < full_cost(segments, contested, gap)
+  } else {
+    segments.sum(segment => segment.full.width + gap) <= budget
+  }
 
-  priorities = segments.map(segment => segment.priority).sorted()
-  priorities[priorities.partition_point(priority => cost_above(segments, priority, gap) > budget)]
+  charges =
+    segments.map(segment => Charge { priority: segment.priority, cost: segment.full.width + gap })
+  ranked = charges.sorted_by(charge => charge.priority)
+  prove every charge in ranked { charge.cost >= 0 }
+  var total: Width = 0
+  for at, charge in reverse ranked {
+    invariant total == ranked[at..].sum(each => each.cost) and total <= budget
+
+    total += charge.cost
+    if total > budget {
+      prove full_cost(segments, charge.priority, gap) == charged_from(ranked, charge.priority)
+      prove full_cost(segments, charge.priority + 1, gap)
+        == charged_from(ranked, charge.priority + 1)
+      proof splits_at(ranked, at)
+      return charge.priority
+    }
+  }
+
+  none
+}
+
+// What it costs to show one segment in full.
+type Charge { priority: Int, cost: Width }
+
+spec fn charged_from(charges: [Charge], lowest: Int) -> Int {
+  charges.sum(charge => if charge.priority >= lowest { charge.cost } else { 0 })
+}
+
+proof fn splits_at(ranked: [Charge], at: Int) {
+  require 0 <= at < ranked.size, every charge in ranked { charge.cost >= 0 }
+  require every i in 0..ranked.size {
+    every j in 0..i { ranked[j].priority <= ranked[i].priority }
+  }
+
+  claim charged_from(ranked, ranked[at].priority) >= ranked[at..].sum(charge => charge.cost)
+  claim charged_from(ranked, ranked[at].priority + 1) <= ranked[at + 1..].sum(charge => charge.cost)
 }
 
 // The cost of showing in full every segment that's more important than `priority`.
 fn cost_above(segments: [Forms], priority: Int, gap: Width) -> Width {
+  claim result == full_cost(segments, priority + 1, gap)
+
   segments.sum(segment => if segment.priority > priority { segment.full.width + gap } else { 0 })
+}
+
+// The cost of showing in full every segment whose priority is at least `lowest`.
+spec fn full_cost(segments: [Forms], lowest: Int, gap: Int) -> Int {
+  segments.sum(segment => if segment.priority >= lowest { segment.full.width + gap } else { 0 })
+}
+
+proof fn more_segments_cost_more(segments: [Forms], lower: Int, higher: Int, gap: Int) {
+  require gap >= 0
+  claim if lower <= higher {
+    full_cost(segments, higher, gap) <= full_cost(segments, lower, gap)
+  }
 }
