@@ -9,13 +9,15 @@ type Cut { head: Int, tail: Int }
 
 // Keeps as little as a cut may, or returns none if the phrase is too short to cut.
 pub fn narrowest(phrase: Phrase, place: Place, ellipsis: Phrase) -> Phrase? {
+  claim if result is some(form) { is_cut(form, phrase, place, ellipsis) }
+
   (try deepest_cut(phrase, place)).apply(phrase, ellipsis)
 }
 
 // Keeps as much as fits in `room`, or returns none if even the narrowest cut is too wide. A cut in
 // the middle adds each character to the side that's narrower so far.
 pub fn widest_within(phrase: Phrase, place: Place, ellipsis: Phrase, room: Width) -> Phrase? {
-  claim if result is some(form) { form.width <= room }
+  claim if result is some(form) { form.width <= room and is_cut(form, phrase, place, ellipsis) }
 
   characters = phrase.characters
   var cut = try deepest_cut(phrase, place)
@@ -25,6 +27,8 @@ pub fn widest_within(phrase: Phrase, place: Place, ellipsis: Phrase, room: Width
 
   while cut.head + 1 < cut.tail {
     invariant 0 <= cut.head < cut.tail <= characters.size
+    invariant (cut.head == 0) == (place == :start)
+      and (cut.tail == characters.size) == (place == :end)
     invariant head_width == characters[..cut.head].sum(character => character.width)
     invariant tail_width == characters[cut.tail..].sum(character => character.width)
     invariant head_width + ellipsis.width + tail_width <= room
@@ -62,4 +66,16 @@ fn deepest_cut(phrase: Phrase, place: Place) -> Cut? {
 
 fn Cut.apply(self, phrase: Phrase, ellipsis: Phrase) -> Phrase {
   Phrase.new(phrase.characters[..@head] + ellipsis.characters + phrase.characters[@tail..])
+}
+
+// Whether `form` is `whole` with the ellipsis in place of one or more whole characters at `place`.
+pub spec fn is_cut(form: Phrase, whole: Phrase, place: Place, ellipsis: Phrase) -> Bool {
+  size = whole.characters.size
+  any head in 0..size {
+    any tail in head + 1..=size {
+      form.characters == whole.characters[..head] + ellipsis.characters + whole.characters[tail..]
+        and (head == 0) == (place == :start)
+        and (tail == size) == (place == :end)
+    }
+  }
 }

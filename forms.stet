@@ -12,6 +12,8 @@ pub data Forms {
 
 // Returns the form that takes the least room. A whole wording wins a tie with a cut.
 pub fn Forms.narrowest(self) -> Phrase {
+  claim @allows(result)
+
   wording = @narrowest_wording()
   place = @cut else return wording
   cut = cuts.narrowest(wording, place, @ellipsis) else return wording
@@ -21,7 +23,7 @@ pub fn Forms.narrowest(self) -> Phrase {
 // Returns the best form that's at most `room` wide: the full text, or else the widest wording, or
 // else as much as fits of the narrowest wording.
 pub fn Forms.best_within(self, room: Width) -> Phrase? {
-  claim if result is some(form) { form.width <= room }
+  claim if result is some(form) { form.width <= room and @allows(form) }
 
   if @full.width <= room { return @full }
   fitting = @shorter.filter(wording => wording.width <= room)
@@ -32,4 +34,12 @@ pub fn Forms.best_within(self, room: Width) -> Phrase? {
 fn Forms.narrowest_wording(self) -> read Phrase {
   shortest = @shorter.min_by(wording => wording.width) else return @full
   if shortest.width < @full.width { shortest } else { @full }
+}
+
+// Whether the caller agreed to have the segment shown as `form`.
+pub spec fn Forms.allows(self, form: Phrase) -> Bool {
+  any wording in [@full] + @shorter {
+    identical(form, wording)
+      or (@cut is some(place) and cuts.is_cut(form, wording, place, @ellipsis))
+  }
 }

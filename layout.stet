@@ -3,11 +3,14 @@
 // Each segment that's shown is charged for its own width and one separator, called the gap. A line
 // has one separator fewer than that, so the budget is the line's width plus one gap.
 import ./forms { Forms }
-import ./phrase { Phrase, Width, cost_of, join }
+import ./phrase { Phrase, Width, cost_of, join, joined }
 
 // Fits the segments into one line.
 pub fn line(segments: [Forms], width: Int, separator: Phrase) -> Phrase {
   claim result.width <= max(width, 0)
+  claim any parts: List<Phrase?> {
+    are_allowed(parts, segments) and result.characters == joined(parts, separator)
+  }
 
   join(arrange(segments, width, separator.width), separator)
 }
@@ -17,6 +20,7 @@ fn arrange(segments: [Forms], width: Int, gap: Width) -> List<Phrase?> {
   require gap >= 0
   claim result.size == segments.size
   claim cost_of(result, gap) <= max(width, 0) + gap
+  claim are_allowed(result, segments)
 
   // A segment loses nothing while a less important one is on the line.
   claim every at, segment in segments {
@@ -51,6 +55,7 @@ fn arrange(segments: [Forms], width: Int, gap: Width) -> List<Phrase?> {
   var sharers = List<Sharer>()
   for at, segment in segments {
     invariant layout.parts.size == segments.size and layout.gap == gap and layout.budget == budget
+    invariant are_allowed(layout.parts, segments)
     invariant every sharer in sharers {
       0 <= sharer.at < segments.size and segments[sharer.at].priority == contested
     }
@@ -100,6 +105,7 @@ fn Layout.admit(edit self, at: Int, take form: Phrase) -> Bool {
 // they don't use is shared by the rest.
 fn Layout.share_spare(edit self, segments: [Forms], sharers: [Sharer]) {
   from segments
+  claim if are_allowed(old @parts, segments) { are_allowed(@parts, segments) }
   claim @parts.size == old @parts.size
   claim every at in 0..@parts.size {
     identical(@parts[at], old @parts[at]) or any sharer in sharers { sharer.at == at }
@@ -190,5 +196,12 @@ proof fn more_segments_cost_more(segments: [Forms], lower: Int, higher: Int, gap
   require gap >= 0
   claim if lower <= higher {
     full_cost(segments, higher, gap) <= full_cost(segments, lower, gap)
+  }
+}
+
+// Whether each segment has a part, which is none or a form that the segment allows.
+spec fn are_allowed(parts: [Phrase?], segments: [Forms]) -> Bool {
+  parts.size == segments.size and every at, part in parts {
+    if part is some(form) { segments[at].allows(form) }
   }
 }

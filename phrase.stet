@@ -38,10 +38,12 @@ pub fn Phrase.text(self) -> Text {
 
 // Joins the phrases that are there, with a separator between each pair.
 pub fn join(parts: [Phrase?], separator: Phrase) -> Phrase {
+  claim result.characters == joined(parts, separator)
   claim result.width == max(cost_of(parts, separator.width) - separator.width, 0)
 
   var characters = List<Character>(), is_first = true
   for at, part in parts {
+    invariant characters == joined(parts[..at], separator)
     invariant is_first == parts[..at].all(each => each is none)
     invariant if is_first {
       characters.size == 0 and cost_of(parts[..at], separator.width) == 0
@@ -64,4 +66,13 @@ pub fn join(parts: [Phrase?], separator: Phrase) -> Phrase {
 // The width of the phrases that are there, with a gap after each.
 pub spec fn cost_of(parts: [Phrase?], gap: Int) -> Int {
   parts.sum(part => if part is some(phrase) { phrase.width + gap } else { 0 })
+}
+
+// The characters of the phrases that are there, in order, with a separator between each pair.
+pub spec fn joined(parts: [Phrase?], separator: Phrase) -> [Character] {
+  last = parts.last() else return []
+  before = parts[..parts.size - 1]
+  phrase = last else return joined(before, separator)
+  if before.all(part => part is none) { return phrase.characters }
+  joined(before, separator) + separator.characters + phrase.characters
 }
