@@ -12,6 +12,12 @@ pub fn line(segments: [Forms], width: Int, separator: Phrase) -> Phrase {
     are_allowed(parts, segments) and result.characters == joined(parts, separator)
   }
 
+  // A line that already fits comes back unchanged.
+  claim if segments.sum(segment => segment.full.width + separator.width) - separator.width <= width
+      and width >= 0 {
+    result.characters == joined(segments.map(segment => some(segment.full)), separator)
+  }
+
   join(arrange(segments, width, separator.width), separator)
 }
 
@@ -29,6 +35,10 @@ fn arrange(segments: [Forms], width: Int, gap: Width) -> List<Phrase?> {
         identical(result[at], some(segment.full))
       }
     }
+  }
+
+  claim if width >= 0 and segments.sum(segment => segment.full.width + gap) <= width + gap {
+    identical(result, segments.map(segment => some(segment.full)))
   }
 
   // A segment loses nothing if there's room for all that are at least as important.

@@ -23,6 +23,10 @@ pub fn total_width(characters: [Character]) -> Width {
 }
 
 pub fn Phrase.measured(text: Str, split: fn(Str) -> List<Str>, measure: fn(Str) -> Size) -> Phrase {
+  claim result.text() == text
+  claim result.characters.map(character => character.text) == split(text)
+  claim every character in result.characters { character.width == measure(character.text) }
+
   phrase = Phrase.new(split(text).map(piece => Character { text: piece, width: measure(piece) }))
 
   // The line is built from the pieces, so carrying on would silently change the caller's text.
@@ -31,6 +35,8 @@ pub fn Phrase.measured(text: Str, split: fn(Str) -> List<Str>, measure: fn(Str) 
 }
 
 pub fn Phrase.text(self) -> Text {
+  claim result == @characters.flat_map(character => character.text.bytes)
+
   var text = ""
   for character in @characters { text.add(character.text) }
   text
