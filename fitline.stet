@@ -32,10 +32,55 @@ pub fn fit(
   separator: Str = " ",
   ellipsis: Str = "…",
 ) -> Text {
+  // The line is whole characters from the texts that were given, and they aren't too wide together.
+  claim any characters: List<Str> {
+    result == characters.flat_map(character => character.bytes)
+      and characters.sum(character => measure(character)) <= max(width, 0)
+      and every character in characters {
+        split(separator).has(character)
+          or split(ellipsis).has(character)
+          or any segment in segments { segment.has_character(character, split) }
+      }
+  }
+
   between = Phrase.measured(separator, split, measure)
   mark = Phrase.measured(ellipsis, split, measure)
   measured = segments.map(segment => segment.forms(mark, split, measure))
-  layout.line(measured, width, between).text()
+  line = layout.line(measured, width, between)
+  spec pieces = line.characters.map(character => character.text)
+  prove every character in line.characters {
+    between.characters.has(character) or any forms in measured { forms.has_character(character) }
+  }
+
+  prove every at, forms in measured {
+    every character: phrase.Character {
+      if forms.has_character(character) {
+        character.width == measure(character.text)
+          and (split(ellipsis).has(character.text)
+            or segments[at].has_character(character.text, split))
+      }
+    }
+  }
+
+  prove every character in line.characters { character.width == measure(character.text) }
+  prove pieces.sum(character => measure(character)) == line.width
+  proof flat_map_same(
+    pieces,
+    character => character.bytes,
+    line.characters,
+    character => character.text.bytes,
+  )
+  prove every character in pieces {
+    split(separator).has(character)
+      or split(ellipsis).has(character)
+      or any segment in segments { segment.has_character(character, split) }
+  }
+
+  line.text()
+}
+
+spec fn Segment.has_character(self, character: Str, split: fn(Str) -> List<Str>) -> Bool {
+  split(@text).has(character) or any wording in @shorter { split(wording).has(character) }
 }
 
 fn Segment.forms(
@@ -44,6 +89,13 @@ fn Segment.forms(
   split: fn(Str) -> List<Str>,
   measure: fn(Str) -> Size,
 ) -> Forms {
+  claim every character: phrase.Character {
+    if result.has_character(character) {
+      ellipsis.characters.has(character)
+        or (character.width == measure(character.text) and @has_character(character.text, split))
+    }
+  }
+
   Forms {
     priority: @priority,
     full: Phrase.measured(@text, split, measure),

@@ -1,6 +1,6 @@
 // The forms in which one segment can be shown.
 import ./cuts { Place }
-import ./phrase { Phrase, Width }
+import ./phrase { Character, Phrase, Width }
 
 pub data Forms {
   priority: Int,
@@ -42,4 +42,15 @@ pub spec fn Forms.allows(self, form: Phrase) -> Bool {
     identical(form, wording)
       or (@cut is some(place) and cuts.is_cut(form, wording, place, @ellipsis))
   }
+}
+
+pub spec fn Forms.has_character(self, character: Character) -> Bool {
+  @full.characters.has(character)
+    or @ellipsis.characters.has(character)
+    or any wording in @shorter { wording.characters.has(character) }
+}
+
+pub proof fn adds_no_character(forms: Forms, form: Phrase) {
+  require forms.allows(form)
+  claim every character in form.characters { forms.has_character(character) }
 }

@@ -12,13 +12,27 @@ pub fn line(segments: [Forms], width: Int, separator: Phrase) -> Phrase {
     are_allowed(parts, segments) and result.characters == joined(parts, separator)
   }
 
+  claim every character in result.characters {
+    separator.characters.has(character)
+      or any segment in segments { segment.has_character(character) }
+  }
+
   // A line that already fits comes back unchanged.
   claim if segments.sum(segment => segment.full.width + separator.width) - separator.width <= width
       and width >= 0 {
     result.characters == joined(segments.map(segment => some(segment.full)), separator)
   }
 
-  join(arrange(segments, width, separator.width), separator)
+  arranged = arrange(segments, width, separator.width)
+  prove every at, part in arranged {
+    if part is some(form) {
+      every character in form.characters { segments[at].has_character(character) }
+    }
+  } by {
+    if part is some(form) { forms.adds_no_character(segments[at], form) }
+  }
+
+  join(arranged, separator)
 }
 
 // Returns what to show for each segment, or none for one that's dropped.

@@ -76,6 +76,11 @@ pub spec fn cost_of(parts: [Phrase?], gap: Int) -> Int {
 
 // The characters of the phrases that are there, in order, with a separator between each pair.
 pub spec fn joined(parts: [Phrase?], separator: Phrase) -> [Character] {
+  claim every character in result {
+    separator.characters.has(character)
+      or any part in parts { part is some(phrase) and phrase.characters.has(character) }
+  }
+
   last = parts.last() else return []
   before = parts[..parts.size - 1]
   phrase = last else return joined(before, separator)
