@@ -26,7 +26,6 @@ pub fn widest_within(phrase: Phrase, place: Place, ellipsis: Phrase, room: Width
   if head_width + ellipsis.width + tail_width > room { return none }
 
   while cut.head + 1 < cut.tail {
-    invariant 0 <= cut.head < cut.tail <= characters.size
     invariant (cut.head == 0) == (place == :start)
       and (cut.tail == characters.size) == (place == :end)
     invariant head_width == characters[..cut.head].sum(character => character.width)

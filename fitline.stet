@@ -47,11 +47,9 @@ pub fn fit(
   mark = Phrase.measured(ellipsis, split, measure)
   measured = segments.map(segment => segment.forms(mark, split, measure))
   line = layout.line(measured, width, between)
-  spec pieces = line.characters.map(character => character.text)
-  prove every character in line.characters {
-    between.characters.has(character) or any forms in measured { forms.has_character(character) }
-  }
 
+  // These steps carry the line's claims from measured Characters back to the caller's texts.
+  spec pieces = line.characters.map(character => character.text)
   prove every at, forms in measured {
     every character: phrase.Character {
       if forms.has_character(character) {
@@ -63,18 +61,12 @@ pub fn fit(
   }
 
   prove every character in line.characters { character.width == measure(character.text) }
-  prove pieces.sum(character => measure(character)) == line.width
   proof flat_map_same(
     pieces,
     character => character.bytes,
     line.characters,
     character => character.text.bytes,
   )
-  prove every character in pieces {
-    split(separator).has(character)
-      or split(ellipsis).has(character)
-      or any segment in segments { segment.has_character(character, split) }
-  }
 
   line.text()
 }

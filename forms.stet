@@ -49,8 +49,3 @@ pub spec fn Forms.has_character(self, character: Character) -> Bool {
     or @ellipsis.characters.has(character)
     or any wording in @shorter { wording.characters.has(character) }
 }
-
-pub proof fn adds_no_character(forms: Forms, form: Phrase) {
-  require forms.allows(form)
-  claim every character in form.characters { forms.has_character(character) }
-}

@@ -2,12 +2,16 @@
 //
 // Each segment that's shown is charged for its own width and one separator, called the gap. A line
 // has one separator fewer than that, so the budget is the line's width plus one gap.
+part proofs/layout
+
 import ./forms { Forms }
 import ./phrase { Phrase, Width, cost_of, join, joined }
 
 // Fits the segments into one line.
 pub fn line(segments: [Forms], width: Int, separator: Phrase) -> Phrase {
   claim result.width <= max(width, 0)
+
+  // The line is forms that the segments allow, in their order, with separators between them.
   claim any parts: List<Phrase?> {
     are_allowed(parts, segments) and result.characters == joined(parts, separator)
   }
@@ -23,16 +27,7 @@ pub fn line(segments: [Forms], width: Int, separator: Phrase) -> Phrase {
     result.characters == joined(segments.map(segment => some(segment.full)), separator)
   }
 
-  arranged = arrange(segments, width, separator.width)
-  prove every at, part in arranged {
-    if part is some(form) {
-      every character in form.characters { segments[at].has_character(character) }
-    }
-  } by {
-    if part is some(form) { forms.adds_no_character(segments[at], form) }
-  }
-
-  join(arranged, separator)
+  join(arrange(segments, width, separator.width), separator)
 }
 
 // Returns what to show for each segment, or none for one that's dropped.
@@ -190,20 +185,6 @@ fn contested_priority(segments: [Forms], budget: Width, gap: Width) -> Int? {
 // What it costs to show one segment in full.
 type Charge { priority: Int, cost: Width }
 
-spec fn charged_from(charges: [Charge], lowest: Int) -> Int {
-  charges.sum(charge => if charge.priority >= lowest { charge.cost } else { 0 })
-}
-
-proof fn splits_at(ranked: [Charge], at: Int) {
-  require 0 <= at < ranked.size, every charge in ranked { charge.cost >= 0 }
-  require every i in 0..ranked.size {
-    every j in 0..i { ranked[j].priority <= ranked[i].priority }
-  }
-
-  claim charged_from(ranked, ranked[at].priority) >= ranked[at..].sum(charge => charge.cost)
-  claim charged_from(ranked, ranked[at].priority + 1) <= ranked[at + 1..].sum(charge => charge.cost)
-}
-
 // The cost of showing in full every segment that's more important than `priority`.
 fn cost_above(segments: [Forms], priority: Int, gap: Width) -> Width {
   claim result == full_cost(segments, priority + 1, gap)
@@ -214,13 +195,6 @@ fn cost_above(segments: [Forms], priority: Int, gap: Width) -> Width {
 // The cost of showing in full every segment whose priority is at least `lowest`.
 spec fn full_cost(segments: [Forms], lowest: Int, gap: Int) -> Int {
   segments.sum(segment => if segment.priority >= lowest { segment.full.width + gap } else { 0 })
-}
-
-proof fn more_segments_cost_more(segments: [Forms], lower: Int, higher: Int, gap: Int) {
-  require gap >= 0
-  claim if lower <= higher {
-    full_cost(segments, higher, gap) <= full_cost(segments, lower, gap)
-  }
 }
 
 // Whether each segment has a part, which is none or a form that the segment allows.
