@@ -145,8 +145,8 @@ fn Layout.widen(edit self, at: Int, segment: Forms, extra: Width) {
   from segment
   require 0 <= extra <= @spare
 
-  width = @parts[at]?.width else return
-  form = segment.best_within(width + extra) else return
+  width = @parts[at]?.width else panic("a sharer is on the line")
+  form = segment.best_within(width + extra) else panic("the form that's shown still fits")
   @spare -= form.width - width
   @parts[at] = form
 }
