@@ -1,0 +1,45 @@
+// Fits a terminal's status bar and a printed label into less and less room.
+import fitline { Segment, fit }
+import unicode
+
+fn characters(text: Str) -> List<Str> { unicode.graphemes(text).list() }
+
+// A terminal's widths are in columns.
+fn status_bar(columns: Int) -> Text {
+  segments = [
+    Segment { text: "INSERT", priority: 3, shorter: ["I"] },
+    Segment { text: "~/projects/café/src/menu.stet", priority: 2, cut: :start },
+    Segment { text: "feature/autumn-menu", priority: 2, cut: :middle },
+    Segment { text: "UTF-8", priority: 1 },
+    Segment { text: "line 12, column 4", priority: 3, shorter: ["12:4"] },
+  ]
+
+  fit(segments, columns, characters, unicode.display_width, separator: " | ")
+}
+
+// A label printer's widths are in dots, and its font has no "…".
+fn label(dots: Int) -> Text {
+  segments = [
+    Segment { text: "Organic", priority: 1 },
+    Segment { text: "Crème fraîche d'Isigny", priority: 2, shorter: ["Crème fraîche"], cut: :end },
+    Segment { text: "200 g", priority: 3 },
+  ]
+
+  fit(segments, dots, characters, dots_wide, ellipsis: "...")
+}
+
+table dots_wide(character: Str) -> Size {
+  " " or "." or "'" or "i" or "î" or "I" or "l" => 4
+  "m" or "M" or "w" or "W" => 12
+  else                     => 8
+}
+
+fn main() {
+  for columns in [90, 80, 60, 45, 28, 12, 3] {
+    Console.print("{"{columns}".pad_start(3)} columns  {status_bar(columns)}")
+  }
+
+  for dots in [260, 220, 160, 110, 50] {
+    Console.print("{"{dots}".pad_start(3)} dots     {label(dots)}")
+  }
+}
