@@ -167,3 +167,17 @@ test "room that no share could use goes to the first equal that can use it" {
 test "when an equal is dropped, the others get its room" {
   expect line([cuttable("abcdefgh", :end), plain("12:30")], 7) == "abcdef…"
 }
+
+// These would run out of time if the work grew with the square of the input.
+test "a very long text is cut" {
+  text = "e\u{301}".repeat(100_000)
+  half = "e\u{301}".repeat(25_000)
+  expect line([cuttable(text, :middle)], 50_001) == "{half}…{half}"
+}
+
+test "very many segments are fitted, whether their priorities are equal or not" {
+  equals = List.filled(20_000, cuttable("abcdef", :end))
+  expect line(equals, 20_000 * 4 - 1) == List.filled(20_000, "ab…").join(" ")
+  ranked = List.filled_by(20_000, n => plain("{n}", n))
+  expect line(ranked, 11) == "19998 19999"
+}
