@@ -19,4 +19,17 @@
 5. A segment only shows as its text, as one of its shorter wordings, or with an ellipsis in the
    place that I allowed.
 6. A segment loses nothing while a less important one is still on the line.
-7. A segment is only dropped if there's no room for it.
+7. A segment is only dropped if its narrowest form has no room beside the more important segments,
+   taken in full, and the earlier ones of its own priority.
+
+## Other rules
+- A negative width gives an empty line.
+- Of wordings that are equally wide, the first is used. One that's no narrower than the text never is.
+- A cut in the middle adds each character to the side that's narrower so far, or to the start if
+  they're equal. If that character doesn't fit, the other side gets the room.
+- When equals share room, the one that needs least chooses first, and on a tie the earlier does.
+  Shares round up. What's left at the end is offered from left to right.
+- Spaces beside an ellipsis aren't trimmed.
+- Newlines, tabs and escape sequences get no special treatment, so a cut can remove a colour's reset.
+- Each text is split by itself, so a segment that begins with a bare accent isn't measured as part
+  of the separator before it.

@@ -1,3 +1,84 @@
 # fitline
 
-A Stet package that fits prioritised segments of text into one line of a given width.
+A Stet package that fits prioritised segments of text into one line of a given width. When the line
+is too long, the least important segments use a shorter wording, take an ellipsis or are dropped. No
+character is ever split.
+
+Add it to a program with `stet add PATH/TO/THIS/FOLDER local/fitline`.
+
+```stet
+import local/fitline { Segment, fit }
+import unicode
+
+fn characters(text: Str) -> List<Str> { unicode.graphemes(text).list() }
+
+fn main() {
+  segments = [
+    Segment { text: "INSERT", priority: 3, shorter: ["I"] },
+    Segment { text: "~/projects/café/menu.stet", priority: 2, cut: :start },
+    Segment { text: "UTF-8", priority: 1 },
+  ]
+
+  for width in [42, 24, 5] {
+    Console.print(fit(segments, width, characters, unicode.display_width, separator: " | "))
+  }
+}
+```
+
+```text
+INSERT | ~/projects/café/menu.stet | UTF-8
+INSERT | …café/menu.stet
+I
+```
+
+demo/main.stet has a fuller status bar, and a label in a printer's proportional font.
+
+## The interface
+
+`fit(segments, width, split, measure, separator = " ", ellipsis = "…")` returns the line.
+
+- `split` returns a text's displayed characters. Together they have to make up exactly that text.
+- `measure` returns one character's width, which can't be negative. Any whole unit will do, such as
+  columns or dots. Widths are taken to add up, so kerning and ligatures aren't counted.
+- `separator` and `ellipsis` are split and measured like any other text, and may be empty.
+
+| A `Segment`'s field | Default | Meaning |
+|-|-|-|
+| `text` | | What to show when there's room. |
+| `priority` | `0` | Any Int. A higher number is more important. |
+| `shorter` | `[]` | Other wordings, in any order. |
+| `cut` | `none` | The part that an ellipsis may replace: `:start`, `:middle` or `:end`. |
+
+## What gives way
+
+1. **The lowest priority goes first.** Its segments shrink, and are all dropped before a higher
+   priority loses anything. They don't come back if that leaves room, so the line may be short, or
+   empty.
+2. **A segment shrinks** to its widest wording that fits. If none fits and it has a `cut`, its
+   narrowest wording is cut. A cut keeps at least one character that has some width, and a cut in the
+   middle keeps one on each side.
+3. **Equal priorities all shrink before one is dropped.** From left to right, each stays if its
+   narrowest form still fits. Those that stay share the remaining room evenly, and what one can't
+   use goes to the others.
+
+## What's proved, and what's tested
+
+Proved of the text that `fit` returns, for any `split` and `measure` that have no side effects:
+- It consists of whole characters, which `split` found in the texts that you gave.
+- Their widths, with separators and ellipses, add up to no more than `width`, or 0 if that's negative.
+
+Proved of the segments once they've been measured:
+- A line that already fits is unchanged.
+- The surviving segments keep their order, with one separator between each pair.
+- Each is its text, one of its wordings, or one of those with an ellipsis in the place that you allowed.
+- A segment loses nothing while a less important one is on the line, or if there's room for all the
+  segments that are at least as important.
+
+Checked on every call, with a panic if it's false: `split`'s characters make up the text, and no
+width from `measure` is negative.
+
+Only tested, by examples and against a plain model on generated lines:
+- that `fit` hands each segment's texts and settings to that proved part, and uses its choices
+- which wording is chosen, how much a cut keeps, and how equal priorities share the room
+- that a segment is only dropped when its narrowest form has no room
+- that `fit` doesn't panic otherwise
