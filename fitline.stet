@@ -61,6 +61,16 @@ pub fn fit(
   }
 
   prove every character in line.characters { character.width == measure(character.text) }
+
+  // `pieces` is the list that the claim says exists. A proof for a caller's own `split` and
+  // `measure` needs each of its three properties spelled out.
+  prove pieces.sum(character => measure(character)) == line.width
+  prove every character in pieces {
+    split(separator).has(character)
+      or split(ellipsis).has(character)
+      or any segment in segments { segment.has_character(character, split) }
+  }
+
   proof flat_map_same(
     pieces,
     character => character.bytes,
