@@ -63,12 +63,15 @@ demo/main.stet has a fuller status bar, and a label in a printer's proportional 
 
 ## What's proved, and what's tested
 
-Proved of the text that `fit` returns, for any `split` and `measure` that have no side effects:
+Proved of the text that `fit` returns, taking your `split` and `measure` to be right:
 - It consists of whole characters, which `split` found in the texts that you gave.
 - Their widths, with separators and ellipses, add up to no more than `width`, or 0 if that's negative.
+- A line that already fits is exactly its segments' texts, joined by the separator.
+
+Those proofs are checked here with the demo's functions. To have one checked with your own, state it
+as a claim on your function that calls `fit`.
 
 Proved of the segments once they've been measured:
-- A line that already fits is unchanged.
 - The surviving segments keep their order, with one separator between each pair.
 - Each is its text, one of its wordings, or one of those with an ellipsis in the place that you allowed.
 - A segment loses nothing while a less important one is on the line, or if there's room for all the
@@ -78,7 +81,7 @@ Checked on every call, with a panic if it's false: `split`'s characters make up 
 width from `measure` is negative.
 
 Only tested, by examples and against a plain model on generated lines:
-- that `fit` hands each segment's texts and settings to that proved part, and uses its choices
+- that `fit` hands each segment's wordings and settings to that proved part, and uses its choices
 - which wording is chosen, how much a cut keeps, and how equal priorities share the room
 - that a segment is only dropped when its narrowest form has no room
 - that `fit` doesn't panic otherwise

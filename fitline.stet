@@ -43,6 +43,13 @@ pub fn fit(
       }
   }
 
+  // A line that already fits comes back unchanged.
+  spec gap = width_of(separator, split, measure)
+  claim if width >= 0
+      and segments.sum(segment => width_of(segment.text, split, measure) + gap) - gap <= width {
+    result == segments.map(segment => segment.text).join(separator)
+  }
+
   between = Phrase.measured(separator, split, measure)
   mark = Phrase.measured(ellipsis, split, measure)
   measured = segments.map(segment => segment.forms(mark, split, measure))
@@ -78,7 +85,25 @@ pub fn fit(
     character => character.text.bytes,
   )
 
+  prove between.width == gap
+  prove every at, forms in measured {
+    forms.full.width == width_of(segments[at].text, split, measure)
+      and forms.full.bytes() == segments[at].text
+  }
+
+  prove measured.sum(forms => forms.full.width + between.width)
+    == segments.sum(segment => width_of(segment.text, split, measure) + gap)
+  proof phrase.joining_all(
+    measured.map(forms => some(forms.full)),
+    between,
+    segments.map(segment => segment.text),
+  )
+
   line.text()
+}
+
+spec fn width_of(text: Str, split: fn(Str) -> List<Str>, measure: fn(Str) -> Size) -> Int {
+  split(text).sum(character => measure(character))
 }
 
 spec fn Segment.has_character(self, character: Str, split: fn(Str) -> List<Str>) -> Bool {
@@ -91,6 +116,7 @@ fn Segment.forms(
   split: fn(Str) -> List<Str>,
   measure: fn(Str) -> Size,
 ) -> Forms {
+  claim result.full.bytes() == @text and result.full.width == width_of(@text, split, measure)
   claim every character: phrase.Character {
     if result.has_character(character) {
       ellipsis.characters.has(character)

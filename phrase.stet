@@ -23,7 +23,8 @@ pub fn total_width(characters: [Character]) -> Width {
 }
 
 pub fn Phrase.measured(text: Str, split: fn(Str) -> List<Str>, measure: fn(Str) -> Size) -> Phrase {
-  claim result.text() == text
+  claim result.bytes() == text
+  claim result.width == split(text).sum(piece => measure(piece))
   claim result.characters.map(character => character.text) == split(text)
   claim every character in result.characters { character.width == measure(character.text) }
 
@@ -35,7 +36,7 @@ pub fn Phrase.measured(text: Str, split: fn(Str) -> List<Str>, measure: fn(Str) 
 }
 
 pub fn Phrase.text(self) -> Text {
-  claim result == @characters.flat_map(character => character.text.bytes)
+  claim result == @bytes()
 
   var text = ""
   for character in @characters { text.add(character.text) }
@@ -86,4 +87,18 @@ pub spec fn joined(parts: [Phrase?], separator: Phrase) -> [Character] {
   phrase = last else return joined(before, separator)
   if before.all(part => part is none) { return phrase.characters }
   joined(before, separator) + separator.characters + phrase.characters
+}
+
+pub spec fn Phrase.bytes(self) -> [u8] { @characters.flat_map(character => character.text.bytes) }
+
+// If no part is missing, joining the phrases is the same as joining their texts.
+pub proof fn joining_all(parts: [Phrase?], separator: Phrase, texts: [[u8]]) {
+  require parts.size == texts.size
+  require every at, part in parts { part is some(phrase) and phrase.bytes() == texts[at] }
+  claim joined(parts, separator).flat_map(character => character.text.bytes)
+    == texts.join(separator.bytes())
+
+  if parts.size > 0 {
+    joining_all(parts[..parts.size - 1], separator, texts[..texts.size - 1])
+  }
 }
