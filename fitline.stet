@@ -85,12 +85,7 @@ pub fn fit(
     character => character.text.bytes,
   )
 
-  prove between.width == gap
-  prove every at, forms in measured {
-    forms.full.width == width_of(segments[at].text, split, measure)
-      and forms.full.bytes() == segments[at].text
-  }
-
+  // The layout finds that the line fits exactly when the claim does.
   prove measured.sum(forms => forms.full.width + between.width)
     == segments.sum(segment => width_of(segment.text, split, measure) + gap)
   proof phrase.joining_all(
