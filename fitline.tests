@@ -145,6 +145,15 @@ test "widths can be in a proportional font's units" {
     == "iiii…W"
 }
 
+test "widths that need more than 32 bits are compared, cut and shared exactly" {
+  unit = 1 << 55
+  day = Segment { text: "Wednesday", shorter: ["W", "Weds", "Wed"] }
+  pair = [cuttable("abcdefgh", :end), cuttable("stuvwxyz", :middle)]
+  expect fit([day], 4 * unit, graphemes, _ => unit) == "Weds"
+  expect fit([day], 4 * unit - 1, graphemes, _ => unit) == "Wed"
+  expect fit(pair, 10 * unit, graphemes, _ => unit) == "abc… st…yz"
+}
+
 test "equals share the room evenly, and the earlier gets an odd column" {
   segments = [cuttable("abcdefgh", :end), cuttable("stuvwxyz", :start)]
   expect line(segments, 11) == "abcd… …wxyz" and line(segments, 12) == "abcde… …wxyz"

@@ -15,13 +15,30 @@ table Glyph | text: Str  | width: Int {
 
 type Glyphs = List<Glyph>
 type Rank = Int where 0 <= it <= 2  // With only three, ties are common.
+type Word = List<Glyph> where it.size <= 16
 type Mark = List<Glyph> where it.size <= 3
 
+// A proportional font gives each glyph a width of its own. Small widths make ties and near misses,
+// and the large ones don't fit in 32 bits.
+type Dots = Int where 0 <= it <= 12 or (1 << 40) <= it <= (1 << 40) + 12
+type Font = [Dots; 7]
+
 data Item { text: Glyphs, priority: Rank, shorter: List<Glyphs>, cut: Place? }
-data Line { items: List<Item>, separator: Mark, ellipsis: Mark }
+
+// With no font, the line is for a terminal.
+data Line { items: List<Item>, separator: Mark, ellipsis: Mark, font: Font? = none }
 
 fn text_of(glyphs: [Glyph]) -> Text { glyphs.map(glyph => glyph.text).join("") }
-fn width_of(glyphs: [Glyph]) -> Int { glyphs.sum(glyph => glyph.width) }
+fn characters(text: Str) -> List<Str> { unicode.graphemes(text).list() }
+
+fn Line.width_of(self, glyphs: [Glyph]) -> Int {
+  glyphs.sum(glyph => if @font is some(font) { font[Int(glyph)] } else { glyph.width })
+}
+
+fn Line.measure(self, character: Str) -> Size {
+  font = @font else return unicode.display_width(character)
+  font[Glyph.all.find_where(glyph => glyph.text == character) else panic("not a whole glyph")]
+}
 
 fn Line.fitted(self, width: Int) -> Text {
   segments = @items.map(item => Segment {
@@ -34,8 +51,8 @@ fn Line.fitted(self, width: Int) -> Text {
   fit(
     segments,
     width,
-    text => unicode.graphemes(text).list(),
-    unicode.display_width,
+    characters,
+    character => @measure(character),
     text_of(@separator),
     text_of(@ellipsis),
   )
@@ -43,27 +60,30 @@ fn Line.fitted(self, width: Int) -> Text {
 
 fn Line.joined(self, parts: [Glyphs?]) -> Glyphs { parts.filter_map(part => part).join(@separator) }
 fn Line.in_full(self) -> List<Glyphs?> { @items.map(item => some(item.text)) }
-fn Line.full_width(self) -> Int { width_of(@joined(@in_full())) }
-fn Line.spare(self, parts: [Glyphs?], width: Int) -> Int { width - width_of(@joined(parts)) }
+fn Line.full_width(self) -> Int { @width_of(@joined(@in_full())) }
+fn Line.spare(self, parts: [Glyphs?], width: Int) -> Int { width - @width_of(@joined(parts)) }
 
 // The item's best form in `room`, which is found by trying one form after another.
 fn Line.best(self, item: Item, room: Int) -> Glyphs? {
-  if width_of(item.text) <= room { return item.text }
-  if item.shorter.sorted_by(each => -width_of(each)).first_where(each => width_of(each) <= room)
+  if @width_of(item.text) <= room { return item.text }
+  if item.shorter.sorted_by(each => -@width_of(each)).first_where(each => @width_of(each) <= room)
       is some(wording) {
     return wording
   }
 
   place = try item.cut
-  text = ([item.text].list() + item.shorter).sorted_by(width_of)[0]
+  text = ([item.text].list() + item.shorter).sorted_by(each => @width_of(each))[0]
   var head = 0, tail = 0  // How many glyphs are kept at each end.
-  while place != :start and head < text.size and width_of(text.first_items(head)) == 0 { head += 1 }
-  while place != :end and tail < text.size and width_of(text.last_items(tail)) == 0 { tail += 1 }
+  while place != :start and head < text.size and @width_of(text.first_items(head)) == 0 {
+    head += 1
+  }
+
+  while place != :end and tail < text.size and @width_of(text.last_items(tail)) == 0 { tail += 1 }
   var best = try @cut_within(text, head, tail, room)
   loop {
     longer_head = if place == :start { none } else { @cut_within(text, head + 1, tail, room) }
     longer_tail = if place == :end { none } else { @cut_within(text, head, tail + 1, room) }
-    is_tails_turn = width_of(text.last_items(tail)) < width_of(text.first_items(head))
+    is_tails_turn = @width_of(text.last_items(tail)) < @width_of(text.first_items(head))
     if longer_tail is some(longer) and (is_tails_turn or longer_head is none) {
       best = longer
       tail += 1
@@ -76,15 +96,18 @@ fn Line.best(self, item: Item, room: Int) -> Glyphs? {
 
 fn Line.cut_within(self, text: [Glyph], head: Int, tail: Int, room: Int) -> Glyphs? {
   cut = text.first_items(head) + @ellipsis + text.last_items(tail)
-  if head + tail < text.size and width_of(cut) <= room { cut } else { none }
+  if head + tail < text.size and @width_of(cut) <= room { cut } else { none }
 }
 
+// The form that the item has in the least room in which it has one. That room is found by halving.
 fn Line.narrowest(self, item: Item) -> Glyphs {
-  var room = 0
-  loop {
-    if @best(item, room) is some(form) { return form }
-    room += 1
+  var form = item.text, too_little = -1
+  while too_little + 1 < @width_of(form) {
+    room = (too_little + @width_of(form)) / 2
+    if @best(item, room) is some(narrower) { form = narrower } else { too_little = room }
   }
+
+  form
 }
 
 // Starts from the whole line, and takes from one priority after another until it fits.
@@ -111,40 +134,87 @@ fn Line.refill(self, edit parts: List<Glyphs?>, priority: Int, width: Int) {
     if @spare(parts, width) >= 0 { kept.push(at) } else { parts[at] = none }
   }
 
-  by_need = kept.sorted_by(at => width_of(@items[at].text) - width_of(@narrowest(@items[at])))
+  by_need = kept.sorted_by(at => @width_of(@items[at].text) - @width_of(@narrowest(@items[at])))
   for done, at in by_need {
     share = @spare(parts, width).ceil_div(kept.size - done)
-    parts[at] = @best(@items[at], width_of(@narrowest(@items[at])) + share)
+    parts[at] = @best(@items[at], @width_of(@narrowest(@items[at])) + share)
   }
 
   for at in kept {
     shown = parts[at] else panic("a kept item is on the line")
-    parts[at] = @best(@items[at], width_of(shown) + @spare(parts, width))
+    parts[at] = @best(@items[at], @width_of(shown) + @spare(parts, width))
   }
 }
 
 // Picks a width from just below 0 to just above the whole line's, where the fitting has work to do.
-fn Line.width_for(self, pick: u16) -> Int { Int(pick) % (@full_width() + 3) - 1 }
+fn Line.width_for(self, pick: u64) -> Int { Int(pick % u64(@full_width() + 3)) - 1 }
 
-test "a line is fitted as the model fits it" (line: Line, picks: [u16; 4]) {
-  for pick in picks {
-    width = line.width_for(pick)
-    expect line.fitted(width) == text_of(line.modeled(width))
+// The same line on a terminal, and in the font.
+fn Line.in_both(self, font: Font) -> List<Line> {
+  [Line { ..self, font: none }, Line { ..self, font }]
+}
+
+test "a line is fitted as the model fits it" (drawn: Line, font: Font, picks: [u64; 4]) {
+  for line in drawn.in_both(font) {
+    for pick in picks {
+      width = line.width_for(pick)
+      expect line.fitted(width) == text_of(line.modeled(width))
+    }
+  }
+}
+
+// In a font, a random width is seldom one at which something only just fits, or only just doesn't.
+// So this starts at `widest`, and each step takes away a unit that the last line needed.
+fn Line.expect_steps(self, widest: Int, steps: Int) {
+  var width = widest
+  for _ in 0..steps {
+    shown = @modeled(width)
+    expect @fitted(width) == text_of(shown)
+    expect @fitted(@width_of(shown)) == text_of(@modeled(@width_of(shown)))
+    if width < 0 { return }
+    width = @width_of(shown) - 1
+  }
+}
+
+test "a line gives way step by step as the model's does" (drawn: Line, font: Font, pick: u64) {
+  for line in drawn.in_both(font) { line.expect_steps(line.width_for(pick), 6) }
+}
+
+test "a lone segment gives way as the model's does, whichever cut it allows" (
+  text: Word,
+  shorter: List<Word>,
+  ellipsis: Mark,
+  font: Font,
+) {
+  for cut in [none, some(Place.start), some(Place.middle), some(Place.end)] {
+    line = Line {
+      items: [Item { text, priority: 0, shorter: shorter.map(word => word), cut }],
+      separator: [],
+      ellipsis,
+      font,
+    }
+
+    line.expect_steps(line.full_width(), 30)
   }
 }
 
 test "the returned text, measured afresh, is whole glyphs and isn't too wide" (
-  line: Line,
-  pick: u16,
+  drawn: Line,
+  font: Font,
+  pick: u64,
 ) {
-  width = line.width_for(pick)
-  fitted = line.fitted(width)
-  expect fitted.is_empty() or unicode.display_width(fitted) <= width
-  expect unicode.graphemes(fitted).all(each => Glyph.all.any(glyph => glyph.text == each))
+  for line in drawn.in_both(font) {
+    width = line.width_for(pick)
+    fitted = line.fitted(width)
+    expect characters(fitted).all(each => Glyph.all.any(glyph => glyph.text == each))
+    expect fitted.is_empty() or characters(fitted).sum(each => line.measure(each)) <= width
+  }
 }
 
-test "a line that fits exactly is unchanged" (line: Line) {
-  expect line.fitted(line.full_width()) == text_of(line.joined(line.in_full()))
+test "a line that fits exactly is unchanged" (drawn: Line, font: Font) {
+  for line in drawn.in_both(font) {
+    expect line.fitted(line.full_width()) == text_of(line.joined(line.in_full()))
+  }
 }
 
 test "every small line of three segments is fitted as the model fits it" {
@@ -156,11 +226,12 @@ test "every small line of three segments is fitted as the model fits it" {
     Item { text: [:invisible, :a, :wide, :b], priority: 0, shorter: [], cut: :end },
   ]
 
+  font: Font? = each(none, some([3, 2, 1, 4, 7, 5, 0]))
   items = kinds + kinds.map(kind => Item { ..kind, priority: 1 })
   for first in items {
     for second in items {
       for third in items {
-        line = Line { items: [first, second, third], separator: [:dot], ellipsis: [:dot] }
+        line = Line { items: [first, second, third], separator: [:dot], ellipsis: [:dot], font }
         for width in 0..=line.full_width() {
           expect line.fitted(width) == text_of(line.modeled(width))
         }
