@@ -6,6 +6,7 @@ import ./cuts
 import ./forms { Forms }
 import ./layout
 import ./phrase { Phrase }
+import ./rules
 
 // The part of a text that an ellipsis may replace: `:start`, `:middle` or `:end`.
 pub type Place = cuts.Place
@@ -49,6 +50,8 @@ pub fn fit(
       and segments.sum(segment => width_of(segment.text, split, measure) + gap) - gap <= width {
     result == segments.map(segment => segment.text).join(separator)
   }
+
+  claim is_fitted(result, segments, width, split, measure, separator, ellipsis)
 
   between = Phrase.measured(separator, split, measure)
   mark = Phrase.measured(ellipsis, split, measure)
@@ -97,6 +100,47 @@ pub fn fit(
   line.text()
 }
 
+// Whether `line` shows the segments in their order, each in a form that it allows or not at all,
+// and keeps all of the rules in rules.stet about what gives way.
+pub spec fn is_fitted(
+  line: [u8],
+  segments: [Segment],
+  width: Int,
+  split: fn(Str) -> List<Str>,
+  measure: fn(Str) -> Size,
+  separator: Str,
+  ellipsis: Str,
+) -> Bool {
+  any between: Phrase {
+    between.is_measured(separator, split, measure) and any measured: List<Forms> {
+      measured.size == segments.size
+        and every at, segment in segments {
+          segment.is_measured_as(measured[at], ellipsis, split, measure)
+        }
+        and any parts: List<Phrase?> {
+          rules.are_kept(parts, measured, width, between.width)
+            and line == phrase.joined(parts, between).flat_map(character => character.text.bytes)
+        }
+    }
+  }
+}
+
+// Whether `forms` has just what the caller said about this segment.
+spec fn Segment.is_measured_as(
+  self,
+  forms: Forms,
+  ellipsis: Str,
+  split: fn(Str) -> List<Str>,
+  measure: fn(Str) -> Size,
+) -> Bool {
+  forms.priority == @priority
+    and forms.cut == @cut
+    and forms.ellipsis.is_measured(ellipsis, split, measure)
+    and forms.full.is_measured(@text, split, measure)
+    and forms.shorter.size == @shorter.size
+    and every at, wording in @shorter { forms.shorter[at].is_measured(wording, split, measure) }
+}
+
 spec fn width_of(text: Str, split: fn(Str) -> List<Str>, measure: fn(Str) -> Size) -> Int {
   split(text).sum(character => measure(character))
 }
@@ -111,6 +155,10 @@ fn Segment.forms(
   split: fn(Str) -> List<Str>,
   measure: fn(Str) -> Size,
 ) -> Forms {
+  claim every text: Str {
+    if ellipsis.is_measured(text, split, measure) { @is_measured_as(result, text, split, measure) }
+  }
+
   claim result.full.bytes() == @text and result.full.width == width_of(@text, split, measure)
   claim every character: phrase.Character {
     if result.has_character(character) {

@@ -6,14 +6,16 @@ part proofs/layout
 
 import ./forms { Forms }
 import ./phrase { Phrase, Width, cost_of, join, joined }
+import ./rules { are_allowed, full_cost }
 
 // Fits the segments into one line.
 pub fn line(segments: [Forms], width: Int, separator: Phrase) -> Phrase {
   claim result.width <= max(width, 0)
 
-  // The line is forms that the segments allow, in their order, with separators between them.
+  // The line is parts that keep the rules, in the segments' order, with separators between them.
   claim any parts: List<Phrase?> {
-    are_allowed(parts, segments) and result.characters == joined(parts, separator)
+    rules.are_kept(parts, segments, width, separator.width)
+      and result.characters == joined(parts, separator)
   }
 
   claim every character in result.characters {
@@ -35,26 +37,9 @@ fn arrange(segments: [Forms], width: Int, gap: Width) -> List<Phrase?> {
   require gap >= 0
   claim result.size == segments.size
   claim cost_of(result, gap) <= max(width, 0) + gap
-  claim are_allowed(result, segments)
-
-  // A segment loses nothing while a less important one is on the line.
-  claim every at, segment in segments {
-    every other, lesser in segments {
-      if lesser.priority < segment.priority and result[other] is not none {
-        identical(result[at], some(segment.full))
-      }
-    }
-  }
-
+  claim rules.are_kept(result, segments, width, gap)
   claim if width >= 0 and segments.sum(segment => segment.full.width + gap) <= width + gap {
     identical(result, segments.map(segment => some(segment.full)))
-  }
-
-  // A segment loses nothing if there's room for all that are at least as important.
-  claim every at, segment in segments {
-    if width >= 0 and full_cost(segments, segment.priority, gap) <= width + gap {
-      identical(result[at], some(segment.full))
-    }
   }
 
   if width < 0 { return segments.map(_ => none) }
@@ -190,16 +175,4 @@ fn cost_above(segments: [Forms], priority: Int, gap: Width) -> Width {
   claim result == full_cost(segments, priority + 1, gap)
 
   segments.sum(segment => if segment.priority > priority { segment.full.width + gap } else { 0 })
-}
-
-// The cost of showing in full every segment whose priority is at least `lowest`.
-spec fn full_cost(segments: [Forms], lowest: Int, gap: Int) -> Int {
-  segments.sum(segment => if segment.priority >= lowest { segment.full.width + gap } else { 0 })
-}
-
-// Whether each segment has a part, which is none or a form that the segment allows.
-spec fn are_allowed(parts: [Phrase?], segments: [Forms]) -> Bool {
-  parts.size == segments.size and every at, part in parts {
-    if part is some(form) { segments[at].allows(form) }
-  }
 }

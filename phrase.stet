@@ -23,16 +23,26 @@ pub fn total_width(characters: [Character]) -> Width {
 }
 
 pub fn Phrase.measured(text: Str, split: fn(Str) -> List<Str>, measure: fn(Str) -> Size) -> Phrase {
-  claim result.bytes() == text
   claim result.width == split(text).sum(piece => measure(piece))
-  claim result.characters.map(character => character.text) == split(text)
-  claim every character in result.characters { character.width == measure(character.text) }
+  claim result.is_measured(text, split, measure)
 
   phrase = Phrase.new(split(text).map(piece => Character { text: piece, width: measure(piece) }))
 
   // The line is built from the pieces, so carrying on would silently change the caller's text.
   if phrase.text() != text { panic("the characters from `split` don't make up the text") }
   phrase
+}
+
+// Whether this is `text`, as the caller's functions split and measure it.
+pub spec fn Phrase.is_measured(
+  self,
+  text: Str,
+  split: fn(Str) -> List<Str>,
+  measure: fn(Str) -> Size,
+) -> Bool {
+  @bytes() == text
+    and @characters.map(character => character.text) == split(text)
+    and every character in @characters { character.width == measure(character.text) }
 }
 
 pub fn Phrase.text(self) -> Text {
