@@ -8,6 +8,10 @@
 - **Does a less important segment come back when a more important one leaves room?** We say no,
   since the fitting is greedy. So if the most important segment can't be made to fit, the line is
   empty, even though a lesser one would have fitted.
+- **May any wording be cut, or only the narrowest?** We say only the narrowest, so that's what
+  "narrowest form" means in rule 7: the narrowest wording, or its deepest cut. Now and then another
+  wording's cut would be narrower still. "Japan" with the wording "日本" is dropped at 2 columns,
+  where "日…" doesn't fit and "J…" would have.
 - **Does an empty segment get a separator?** We say yes, so that a line that fits is exactly its
   segments joined. A caller who wants no gap leaves the segment out.
 

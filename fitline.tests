@@ -140,6 +140,11 @@ test "a whole wording is preferred to a cut, and only the narrowest is cut" {
   expect [21, 9, 8].map(width => line([oil], width)) == ["Virgin Oil", "Olive Oil", "Olive O…"]
 }
 
+test "a wider wording isn't cut, even if that would save the segment" {
+  japan = Segment { text: "Japan", shorter: ["日本"], cut: :end }
+  expect shrinking(japan, 5) == ["Japan", "日本", "日…", "", ""]
+}
+
 test "widths can be in a proportional font's units" {
   expect fit([cuttable("iiiiWWWW", :middle)], 50, graphemes, c => if c == "W" { 20 } else { 5 })
     == "iiii…W"

@@ -13,6 +13,9 @@ pub data Forms {
 // Returns the form that takes the least room. A whole wording wins a tie with a cut.
 pub fn Forms.narrowest(self) -> Phrase {
   claim @allows(result)
+  claim every other: Phrase {
+    if @allows(other) { result.width <= other.width }
+  }
 
   wording = @narrowest_wording()
   place = @cut else return wording
@@ -24,6 +27,9 @@ pub fn Forms.narrowest(self) -> Phrase {
 // else as much as fits of the narrowest wording.
 pub fn Forms.best_within(self, room: Width) -> Phrase? {
   claim if result is some(form) { form.width <= room and @allows(form) }
+  claim every other: Phrase {
+    if @allows(other) and other.width <= room { result is not none }
+  }
 
   if @full.width <= room { return @full }
   fitting = @shorter.filter(wording => wording.width <= room)
@@ -32,16 +38,37 @@ pub fn Forms.best_within(self, room: Width) -> Phrase? {
 }
 
 fn Forms.narrowest_wording(self) -> read Phrase {
+  claim @is_narrowest_wording(result)
+  claim every other: Phrase {
+    if @is_narrowest_wording(other) { identical(other, result) }
+  }
+
   shortest = @shorter.min_by(wording => wording.width) else return @full
   if shortest.width < @full.width { shortest } else { @full }
 }
 
-// Whether the caller agreed to have the segment shown as `form`.
+// Whether the segment may be shown as `form`: its text, a wording that's narrower than that, or its
+// narrowest wording with an ellipsis in the place that the caller allowed.
 pub spec fn Forms.allows(self, form: Phrase) -> Bool {
-  any wording in [@full] + @shorter {
-    identical(form, wording)
-      or (@cut is some(place) and cuts.is_cut(form, wording, place, @ellipsis))
+  claim if result {
+    every character in form.characters { @has_character(character) }
   }
+
+  identical(form, @full)
+    or (form.width < @full.width and any wording in @shorter { identical(form, wording) })
+    or (@cut is some(place) and any wording: Phrase {
+      @is_narrowest_wording(wording) and cuts.is_cut(form, wording, place, @ellipsis)
+    })
+}
+
+// Whether `wording` is the first of the narrowest, where the text comes before its other wordings.
+spec fn Forms.is_narrowest_wording(self, wording: Phrase) -> Bool {
+  (identical(wording, @full) and every other in @shorter { @full.width <= other.width })
+    or (wording.width < @full.width and any at in 0..@shorter.size {
+      identical(wording, @shorter[at])
+        and (every other in @shorter { wording.width <= other.width })
+        and every earlier in 0..at { wording.width < @shorter[earlier].width }
+    })
 }
 
 pub spec fn Forms.has_character(self, character: Character) -> Bool {
