@@ -12,10 +12,7 @@ pub data Forms {
 
 // Returns the form that takes the least room. A whole wording wins a tie with a cut.
 pub fn Forms.narrowest(self) -> Phrase {
-  claim @allows(result)
-  claim every other: Phrase {
-    if @allows(other) { result.width <= other.width }
-  }
+  claim @allows(result) and @is_narrowest(result)
 
   wording = @narrowest_wording()
   place = @cut else return wording
@@ -59,6 +56,13 @@ pub spec fn Forms.allows(self, form: Phrase) -> Bool {
     or (@cut is some(place) and any wording: Phrase {
       @is_narrowest_wording(wording) and cuts.is_cut(form, wording, place, @ellipsis)
     })
+}
+
+// Whether the segment allows nothing that's narrower than `form`.
+pub spec fn Forms.is_narrowest(self, form: Phrase) -> Bool {
+  every other: Phrase {
+    if @allows(other) { form.width <= other.width }
+  }
 }
 
 // Whether `wording` is the first of the narrowest, where the text comes before its other wordings.

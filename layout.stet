@@ -72,9 +72,21 @@ fn arrange(segments: [Forms], width: Int, gap: Width) -> List<Phrase?> {
       if each.priority < contested { layout.parts[i] is none }
     }
 
+    invariant every i in at..segments.size {
+      if segments[i].priority == contested { layout.parts[i] is none }
+    }
+
+    invariant are_narrowest(layout.parts, segments, contested)
+    invariant every i in 0..at {
+      if segments[i].priority == contested and layout.parts[i] is none {
+        rules.has_no_room(i, layout.parts, segments, width, gap)
+      }
+    }
+
     if segment.priority != contested { continue }
     form = segment.narrowest()
     need = segment.full.width - form.width
+    proof no_room_if_narrowest_is_too_wide(at, form, layout.parts, segments, width, gap)
     if layout.admit(at, form) { sharers.push(Sharer { at, need }) }
   }
 
@@ -83,6 +95,12 @@ fn arrange(segments: [Forms], width: Int, gap: Width) -> List<Phrase?> {
     if segment.priority <= contested { full_cost(segments, segment.priority, gap) > budget }
   } by {
     more_segments_cost_more(segments, segment.priority, contested, gap)
+  }
+
+  prove every at, segment in segments {
+    if segment.priority < contested { rules.has_no_room(at, layout.parts, segments, width, gap) }
+  } by {
+    no_room_below(contested, at, layout.parts, segments, width, gap)
   }
 
   layout.parts
@@ -111,6 +129,7 @@ fn Layout.share_spare(edit self, segments: [Forms], sharers: [Sharer]) {
   from segments
   claim if are_allowed(old @parts, segments) { are_allowed(@parts, segments) }
   claim @parts.size == old @parts.size
+  claim every at in 0..@parts.size { (@parts[at] is none) == (old @parts[at] is none) }
   claim every at in 0..@parts.size {
     identical(@parts[at], old @parts[at]) or any sharer in sharers { sharer.at == at }
   }

@@ -11,6 +11,7 @@ pub spec fn are_kept(parts: [Phrase?], segments: [Forms], width: Int, gap: Int) 
     and are_within(parts, width, gap)
     and follow_priority(parts, segments)
     and are_whole_if_room(parts, segments, width, gap)
+    and drop_only_without_room(parts, segments, width, gap)
 }
 
 // Each segment has a part, which is none or a form that the segment allows.
@@ -47,6 +48,51 @@ pub spec fn are_whole_if_room(parts: [Phrase?], segments: [Forms], width: Int, g
       identical(parts[at], some(segment.full))
     }
   }
+}
+
+// A segment is only dropped if there's no room for it.
+pub spec fn drop_only_without_room(
+  parts: [Phrase?],
+  segments: [Forms],
+  width: Int,
+  gap: Int,
+) -> Bool {
+  parts.size == segments.size and every at, part in parts {
+    if part is none { has_no_room(at, parts, segments, width, gap) }
+  }
+}
+
+// Whether every line that would save the segment at `at` is too wide, whichever forms it uses.
+pub spec fn has_no_room(
+  at: Int,
+  parts: [Phrase?],
+  segments: [Forms],
+  width: Int,
+  gap: Int,
+) -> Bool {
+  every rival: List<Phrase?> {
+    if saves(rival, at, parts, segments) { cost_of(rival, gap) > width + gap }
+  }
+}
+
+// Whether the line `rival` shows the segment at `at`, beside the more important segments in full
+// and the earlier ones of its own priority that `parts` shows.
+pub spec fn saves(rival: [Phrase?], at: Int, parts: [Phrase?], segments: [Forms]) -> Bool {
+  0 <= at < segments.size
+    and parts.size == segments.size
+    and are_allowed(rival, segments)
+    and rival[at] is not none
+    and every other, segment in segments {
+      if segment.priority > segments[at].priority {
+        identical(rival[other], some(segment.full))
+      } else if segment.priority == segments[at].priority
+          and other < at
+          and parts[other] is not none {
+        rival[other] is not none
+      } else {
+        true
+      }
+    }
 }
 
 // The cost of showing in full every segment whose priority is at least `lowest`.
