@@ -5,11 +5,13 @@
 part proofs/layout
 
 import ./forms { Forms }
-import ./phrase { Phrase, Width, cost_of, join, joined }
+import ./phrase { Phrase, TextWidth, Width, cost_of, join, joined }
 import ./rules { are_allowed, full_cost }
 
 // Fits the segments into one line.
 pub fn line(segments: [Forms], width: Int, separator: Phrase) -> Phrase {
+  claim never panics
+  claim terminates
   claim result.width <= max(width, 0)
 
   // The line is parts that keep the rules, in the segments' order, with separators between them.
@@ -33,8 +35,7 @@ pub fn line(segments: [Forms], width: Int, separator: Phrase) -> Phrase {
 }
 
 // Returns what to show for each segment, or none for one that's dropped.
-fn arrange(segments: [Forms], width: Int, gap: Width) -> List<Phrase?> {
-  require gap >= 0
+fn arrange(segments: [Forms], width: Int, gap: TextWidth) -> List<Phrase?> {
   claim result.size == segments.size
   claim cost_of(result, gap) <= max(width, 0) + gap
   claim rules.are_kept(result, segments, width, gap)
@@ -61,7 +62,9 @@ fn arrange(segments: [Forms], width: Int, gap: Width) -> List<Phrase?> {
     invariant layout.parts.size == segments.size and layout.gap == gap and layout.budget == budget
     invariant are_allowed(layout.parts, segments)
     invariant every sharer in sharers {
-      0 <= sharer.at < segments.size and segments[sharer.at].priority == contested
+      0 <= sharer.at < segments.size
+        and segments[sharer.at].priority == contested
+        and layout.parts[sharer.at] is not none
     }
 
     invariant every i, each in segments {
@@ -106,12 +109,15 @@ fn arrange(segments: [Forms], width: Int, gap: Width) -> List<Phrase?> {
   layout.parts
 }
 
+// A line's width, which is an Int, plus one gap.
+type Budget = Width where 0 <= it <= 1 << 113
+
 // A segment that's on the line in its narrowest form, and the room that it needs to be in full.
 type Sharer { at: Int, need: Width }
 
 // What each segment shows so far, and how much of the budget is unspent.
-type Layout { parts: List<Phrase?>, gap: Width, budget: Width, spare: Width }
-  claim @spare >= 0 and cost_of(@parts, @gap) + @spare == @budget
+type Layout { parts: List<Phrase?>, gap: TextWidth, budget: Budget, spare: Width }
+  claim 0 <= @spare <= @budget and cost_of(@parts, @gap) + @spare == @budget
 
 // Adds a segment to the line, or returns false if there's no room for it.
 fn Layout.admit(edit self, at: Int, take form: Phrase) -> Bool {
@@ -127,7 +133,12 @@ fn Layout.admit(edit self, at: Int, take form: Phrase) -> Bool {
 // they don't use is shared by the rest.
 fn Layout.share_spare(edit self, segments: [Forms], sharers: [Sharer]) {
   from segments
-  claim if are_allowed(old @parts, segments) { are_allowed(@parts, segments) }
+  proved require are_allowed(@parts, segments)
+  proved require every sharer in sharers {
+    0 <= sharer.at < @parts.size and @parts[sharer.at] is not none
+  }
+
+  claim are_allowed(@parts, segments)
   claim @parts.size == old @parts.size
   claim every at in 0..@parts.size { (@parts[at] is none) == (old @parts[at] is none) }
   claim every at in 0..@parts.size {
@@ -148,6 +159,7 @@ fn Layout.share_spare(edit self, segments: [Forms], sharers: [Sharer]) {
 fn Layout.widen(edit self, at: Int, segment: Forms, extra: Width) {
   from segment
   require 0 <= extra <= @spare
+  proved require 0 <= at < @parts.size and @parts[at] is some(shown) and segment.allows(shown)
 
   width = @parts[at]?.width else panic("a sharer is on the line")
   form = segment.best_within(width + extra) else panic("the form that's shown still fits")
@@ -157,8 +169,7 @@ fn Layout.widen(edit self, at: Int, segment: Forms, extra: Width) {
 
 // Returns the priority at which the room runs out, or none if everything fits. Segments above it
 // are shown in full, those below it are dropped, and those that have it share what's left.
-fn contested_priority(segments: [Forms], budget: Width, gap: Width) -> Int? {
-  require budget >= 0, gap >= 0
+fn contested_priority(segments: [Forms], budget: Budget, gap: TextWidth) -> Int? {
   claim if result is some(contested) {
     full_cost(segments, contested + 1, gap) <= budget < full_cost(segments, contested, gap)
   } else {
@@ -190,8 +201,9 @@ fn contested_priority(segments: [Forms], budget: Width, gap: Width) -> Int? {
 type Charge { priority: Int, cost: Width }
 
 // The cost of showing in full every segment that's more important than `priority`.
-fn cost_above(segments: [Forms], priority: Int, gap: Width) -> Width {
-  claim result == full_cost(segments, priority + 1, gap)
+fn cost_above(segments: [Forms], priority: Int, gap: TextWidth) -> Width {
+  proved require full_cost(segments, priority + 1, gap) <= 1 << 113
+  claim 0 <= result == full_cost(segments, priority + 1, gap)
 
   segments.sum(segment => if segment.priority > priority { segment.full.width + gap } else { 0 })
 }

@@ -4,9 +4,13 @@
 // A total of characters' widths. It has 128 bits so that no widths that a caller gives overflow it.
 pub type Width = i128
 
+// The width of one text, which has at most 2^56 characters, each at most 2^56 wide. A Width has
+// room to add a few of these together.
+pub type TextWidth = Width where 0 <= it <= 1 << 112
+
 pub data Character { text: Str, width: Size }
 
-pub type Phrase { pub readonly characters: List<Character>, pub readonly width: Width }
+pub type Phrase { pub readonly characters: List<Character>, pub readonly width: TextWidth }
   claim @width == @characters.sum(character => character.width)
 
 pub fn Phrase.new(take characters: List<Character>) -> Phrase {
@@ -16,7 +20,7 @@ pub fn Phrase.new(take characters: List<Character>) -> Phrase {
   Phrase { characters, width }
 }
 
-pub fn total_width(characters: [Character]) -> Width {
+pub fn total_width(characters: [Character]) -> TextWidth {
   claim result == characters.sum(character => character.width)
 
   characters.sum(character => Width(character.width))
