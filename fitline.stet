@@ -51,7 +51,15 @@ pub fn fit(
     result == segments.map(segment => segment.text).join(separator)
   }
 
+  // What survives is in order and in an allowed form, and what gave way had to.
   claim is_fitted(result, segments, width, split, measure, separator, ellipsis)
+
+  // It returns a line, unless the characters from `split` don't make up their text.
+  claim terminates
+  claim never panics except [phrase.split_changed_text]
+  claim before phrase.split_changed_text(text) {
+    split(text).flat_map(character => character.bytes) != text
+  }
 
   between = Phrase.measured(separator, split, measure)
   mark = Phrase.measured(ellipsis, split, measure)

@@ -63,6 +63,31 @@ test "a split that loses text is a panic, and not a wrong line" {
   ) fails tasks.StopReport { .. }
 }
 
+test "a split that changes a wording, the separator or the ellipsis is a panic too" {
+  sim.allow_panics(1)
+  (wording, separator, ellipsis) = each(("x y", "|", "."), ("x", " ", "."), ("x", "|", ". ."))
+  segments = [Segment { text: "a", shorter: [wording] }]
+  expect tasks.isolated(
+    () => fit(segments, 9, text => text.words().list(), _ => 1, separator, ellipsis)
+  ) fails tasks.StopReport { .. }
+}
+
+test "a negative width from measure is a panic" {
+  sim.allow_panics(1)
+  expect tasks.isolated(
+    () => fit([plain("ab")], 9, graphemes, character => character.size - 2)
+  ) fails tasks.StopReport { .. }
+}
+
+test "the largest widths are fitted without a panic" {
+  segments = [
+    Segment { text: "a".repeat(300), cut: :middle },
+    Segment { text: "b".repeat(300), cut: :end },
+  ]
+  expect fit(segments, Int.max_value(), graphemes, _ => 1 << 56, "-".repeat(200))
+    == "{"a".repeat(63)}…{"a".repeat(63)}"
+}
+
 fn weekday(priority: Int = 0) -> Segment {
   Segment { text: "Wednesday", priority, shorter: ["W", "Weds", "Wed"] }
 }

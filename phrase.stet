@@ -29,12 +29,28 @@ pub fn total_width(characters: [Character]) -> TextWidth {
 pub fn Phrase.measured(text: Str, split: fn(Str) -> List<Str>, measure: fn(Str) -> Size) -> Phrase {
   claim result.width == split(text).sum(piece => measure(piece))
   claim result.is_measured(text, split, measure)
+  claim before split_changed_text(changed) {
+    split(changed).flat_map(piece => piece.bytes) != changed
+  }
 
   phrase = Phrase.new(split(text).map(piece => Character { text: piece, width: measure(piece) }))
+  prove phrase.bytes() == split(text).flat_map(piece => piece.bytes) by {
+    flat_map_same(
+      split(text),
+      piece => piece.bytes,
+      phrase.characters,
+      character => character.text.bytes,
+    )
+  }
 
   // The line is built from the pieces, so carrying on would silently change the caller's text.
-  if phrase.text() != text { panic("the characters from `split` don't make up the text") }
+  if phrase.text() != text { split_changed_text(text) }
   phrase
+}
+
+// This is a function so that `fit` can claim that it's the only panic, and say when it happens.
+pub fn split_changed_text(_text: Str) -> never {
+  panic("the characters from `split` don't make up the text")
 }
 
 // Whether this is `text`, as the caller's functions split and measure it.
