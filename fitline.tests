@@ -36,6 +36,10 @@ test "with no room or no segments, the line is empty" {
   expect line([], each(-1, 0, 5)) == ""
 }
 
+test "a character with no width fits a width of 0, but not a negative one" {
+  expect line([plain("\u{200b}")], 0) == "\u{200b}" and line([plain("\u{200b}")], -1) == ""
+}
+
 test "an empty segment keeps its separator" {
   expect line([plain("a"), plain(""), plain("b")], 4, "|") == "a||b"
 }
@@ -153,6 +157,22 @@ test "the ellipsis is measured like any other text, and may be empty" {
   expect line([segment], 5, ellipsis: "...") == "ab..."
   expect line([segment], 3, ellipsis: "...") == ""
   expect line([segment], 3, ellipsis: "") == "abc"
+}
+
+test "spaces beside an ellipsis stay" {
+  expect line([cuttable("ab cd ef", :end)], 4) == "ab …"
+  expect line([cuttable("ab cd ef", :start)], 4) == "… ef"
+}
+
+test "newlines, tabs and escapes are characters like any other" {
+  expect fit([cuttable("a\n\tbcd", :end)], 5, graphemes, _ => 1) == "a\n\tb…"
+  expect fit([cuttable("\u{1b}[1mbold\u{1b}[0m", :end)], 9, graphemes, _ => 1) == "\u{1b}[1mbold…"
+}
+
+test "a bare accent is measured in its own segment, and not with the separator before it" {
+  segments = [plain("a"), plain("\u{301}b")]
+  expect fit(segments, 4, graphemes, _ => 1) == "a \u{301}b"
+  expect fit(segments, 3, graphemes, _ => 1) == "a"
 }
 
 test "a text that's no wider than its cut stays whole" {
