@@ -1,10 +1,16 @@
 // Fits a terminal's status bar and a printed label into less and less room.
-import fitline { Segment, fit }
+import fitline { Segment, fit, is_fitted }
 import unicode
 
 fn characters(text: Str) -> List<Str> { unicode.graphemes(text).list() }
 
-// A terminal's widths are in columns.
+// A terminal's widths are in columns. The claim has the package's rules proved for these functions.
+fn fit_columns(segments: [Segment], columns: Int) -> Text {
+  claim is_fitted(result, segments, columns, characters, unicode.display_width, " | ", "…")
+
+  fit(segments, columns, characters, unicode.display_width, separator: " | ")
+}
+
 fn status_bar(columns: Int) -> Text {
   segments = [
     Segment { text: "INSERT", priority: 3, shorter: ["I"] },
@@ -14,7 +20,7 @@ fn status_bar(columns: Int) -> Text {
     Segment { text: "line 12, column 4", priority: 3, shorter: ["12:4"] },
   ]
 
-  fit(segments, columns, characters, unicode.display_width, separator: " | ")
+  fit_columns(segments, columns)
 }
 
 // A label printer's widths are in dots, and its font has no "…".
