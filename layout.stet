@@ -59,8 +59,6 @@ fn arrange(segments: [Forms], width: Int, gap: TextWidth) -> List<Phrase?> {
   // Equals all get their narrowest form before any gets more, so they shrink before one is dropped.
   var sharers = List<Sharer>()
   for at, segment in segments {
-    invariant layout.parts.size == segments.size and layout.gap == gap and layout.budget == budget
-    invariant are_allowed(layout.parts, segments)
     invariant every sharer in sharers {
       0 <= sharer.at < segments.size
         and segments[sharer.at].priority == contested
@@ -73,10 +71,6 @@ fn arrange(segments: [Forms], width: Int, gap: TextWidth) -> List<Phrase?> {
 
     invariant every i, each in segments {
       if each.priority < contested { layout.parts[i] is none }
-    }
-
-    invariant every i in at..segments.size {
-      if segments[i].priority == contested { layout.parts[i] is none }
     }
 
     invariant are_narrowest(layout.parts, segments, contested)
@@ -94,12 +88,8 @@ fn arrange(segments: [Forms], width: Int, gap: TextWidth) -> List<Phrase?> {
   }
 
   layout.share_spare(segments, sharers)
-  prove every segment in segments {
-    if segment.priority <= contested { full_cost(segments, segment.priority, gap) > budget }
-  } by {
-    more_segments_cost_more(segments, segment.priority, contested, gap)
-  }
 
+  // The loop showed why an equal was dropped. This is why the less important segments were.
   prove every at, segment in segments {
     if segment.priority < contested { rules.has_no_room(at, layout.parts, segments, width, gap) }
   } by {

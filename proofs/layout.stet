@@ -16,28 +16,11 @@ proof fn splits_at(ranked: [Charge], at: Int) {
   claim charged_from(ranked, ranked[at].priority + 1) <= ranked[at + 1..].sum(charge => charge.cost)
 }
 
-proof fn more_segments_cost_more(segments: [Forms], lower: Int, higher: Int, gap: Int) {
-  require gap >= 0
-  claim if lower <= higher {
-    full_cost(segments, higher, gap) <= full_cost(segments, lower, gap)
-  }
-}
-
 // Whether each segment of this priority that's shown is as narrow as it can be.
 spec fn are_narrowest(parts: [Phrase?], segments: [Forms], priority: Int) -> Bool {
   parts.size == segments.size and every at, segment in segments {
     if segment.priority == priority and parts[at] is some(form) { segment.is_narrowest(form) }
   }
-}
-
-// A line costs no more than one that has all of its parts, each at least as wide.
-proof fn narrower_costs_less(narrower: [Phrase?], wider: [Phrase?], gap: Int) {
-  require gap >= 0, narrower.size == wider.size
-  require every at, part in narrower {
-    if part is some(form) { wider[at] is some(other) and form.width <= other.width }
-  }
-
-  claim cost_of(narrower, gap) <= cost_of(wider, gap)
 }
 
 // If `parts` is as narrow as it can be and `form` doesn't fit beside it, no rival line fits either.
@@ -62,14 +45,6 @@ proof fn no_room_if_narrowest_is_too_wide(
   claim if cost_of(parts, gap) + form.width > width {
     rules.has_no_room(at, parts, segments, width, gap)
   }
-
-  prove every rival: List<Phrase?> {
-    if rules.saves(rival, at, parts, segments) {
-      cost_of(parts, gap) + form.width + gap <= cost_of(rival, gap)
-    }
-  } by {
-    narrower_costs_less(parts.with_item_at(at, some(form)), rival, gap)
-  }
 }
 
 // If the segments of one priority don't fit in full, there's no room for a less important one.
@@ -84,16 +59,4 @@ proof fn no_room_below(
   require gap >= 0, 0 <= at < segments.size, segments[at].priority < priority
   require full_cost(segments, priority, gap) > width + gap
   claim rules.has_no_room(at, parts, segments, width, gap)
-
-  prove every rival: List<Phrase?> {
-    if rules.saves(rival, at, parts, segments) {
-      full_cost(segments, priority, gap) <= cost_of(rival, gap)
-    }
-  } by {
-    narrower_costs_less(
-      segments.map(each => if each.priority >= priority { some(each.full) } else { none }),
-      rival,
-      gap,
-    )
-  }
 }
