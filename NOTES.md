@@ -24,7 +24,8 @@
    place that I allowed.
 6. A segment loses nothing while a less important one is still on the line.
 7. A segment is only dropped if its narrowest form has no room beside the more important segments,
-   taken in full, and the earlier ones of its own priority.
+   taken in full, and the earlier survivors of its own priority, in their narrowest forms.
+8. I always get a line, as long as my `split` keeps the text and my `measure` isn't negative.
 
 ## Other rules
 - A negative width gives an empty line.

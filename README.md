@@ -65,23 +65,34 @@ demo/main.stet has a fuller status bar, and a label in a printer's proportional 
 
 Proved of the text that `fit` returns, taking your `split` and `measure` to be right:
 - It consists of whole characters, which `split` found in the texts that you gave.
-- Their widths, with separators and ellipses, add up to no more than `width`, or 0 if that's negative.
+- Their widths, with separators and ellipses, add up to no more than `width`. If that's negative, the
+  line is empty.
 - A line that already fits is exactly its segments' texts, joined by the separator.
-
-Those proofs are checked here with the demo's functions. To have one checked with your own, state it
-as a claim on your function that calls `fit`.
-
-Proved of the segments once they've been measured:
 - The surviving segments keep their order, with one separator between each pair.
-- Each is its text, one of its wordings, or one of those with an ellipsis in the place that you allowed.
+- Each is its text, a wording that's narrower than that, or its narrowest wording with an ellipsis in
+  the place that you allowed. Each side that a cut keeps has a character with some width.
 - A segment loses nothing while a less important one is on the line, or if there's room for all the
   segments that are at least as important.
+- A segment is only dropped if none of those forms fits beside the more important segments in full
+  and the earlier survivors of its own priority, however far those survivors shrink.
 
-Checked on every call, with a panic if it's false: `split`'s characters make up the text, and no
-width from `measure` is negative.
+`fit` is also proved to return, for any segments and any width, as long as memory lasts and your two
+functions return. It has one panic of its own, which is proved to happen only if `split`'s characters
+don't make up their text. That's checked on every call, as is that no width from `measure` is negative.
 
-Only tested, by examples and against a plain model on generated lines:
-- that `fit` hands each segment's wordings and settings to that proved part, and uses its choices
-- which wording is chosen, how much a cut keeps, and how equal priorities share the room
-- that a segment is only dropped when its narrowest form has no room
-- that `fit` doesn't panic otherwise
+Where the proofs stop:
+- They say nothing about whether `split` finds the right characters, or `measure` the right widths.
+- Widths are those of each text's own characters. If characters merge once they're side by side, as a
+  bare accent does with the separator before it, the line may be displayed at another width.
+- They're checked here for `fit` by itself, and with the demo's functions. Stet doesn't carry them over
+  to your own `split` and `measure`. To have them checked with those, claim `is_fitted` on your
+  function that calls `fit`, as `fit_columns` does in demo/main.stet.
+
+Only tested, by examples and against a plain model, on generated lines for a terminal and in generated
+proportional fonts:
+- that a segment which has to shrink uses the room that it's given: the widest wording that fits, or as
+  much of a cut as fits. The proofs would let it show any allowed form that fits.
+- how a cut in the middle divides its room, and how equal priorities share theirs
+
+That the time doesn't grow with the square of the input is only tested, on one very long text and on
+very many segments.
