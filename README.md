@@ -85,8 +85,8 @@ Where the proofs stop:
 - Widths are those of each text's own characters. If characters merge once they're side by side, as a
   bare accent does with the separator before it, the line may be displayed at another width.
 - They're checked here for `fit` by itself, and with the demo's functions. Stet doesn't carry them over
-  to your own `split` and `measure`. To have them checked with those, claim `is_fitted` on your
-  function that calls `fit`, as `fit_columns` does in demo/main.stet.
+  to your own `split` and `measure`. To have the rules about the text checked with those, claim
+  `is_fitted` on your function that calls `fit`, as `fit_columns` does in demo/main.stet.
 
 Only tested, by examples and against a plain model, on generated lines for a terminal and in generated
 proportional fonts:
