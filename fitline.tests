@@ -185,9 +185,11 @@ test "a whole wording is preferred to a cut, and only the narrowest is cut" {
   expect [21, 9, 8].map(width => line([oil], width)) == ["Virgin Oil", "Olive Oil", "Olive O…"]
 }
 
-test "a wider wording isn't cut, even if that would save the segment" {
+test "a wider wording is cut if no cut of a narrower one fits" {
   japan = Segment { text: "Japan", shorter: ["日本"], cut: :end }
-  expect shrinking(japan, 5) == ["Japan", "日本", "日…", "", ""]
+  expect shrinking(japan, 5) == ["Japan", "日本", "日…", "J…", ""]
+  station = Segment { text: "Tokyo Station", shorter: ["東京駅"], cut: :middle }
+  expect shrinking(station, 6) == ["東京駅", "東…駅", "To…n", "T…n", "", ""]
 }
 
 test "widths can be in a proportional font's units" {
