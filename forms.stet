@@ -25,7 +25,7 @@ pub fn Forms.narrowest(self) -> Phrase {
 pub fn Forms.best_within(self, room: Width) -> Phrase? {
   claim if result is some(form) { form.width <= room and @allows(form) }
   claim every other: Phrase {
-    if @allows(other) and other.width <= room { result is not none }
+    if @offers(other) and other.width <= room { result is not none }
   }
 
   if @full.width <= room { return @full }
@@ -44,6 +44,21 @@ fn Forms.narrowest_wording(self) -> read Phrase {
   if shortest.width < @full.width { shortest } else { @full }
 }
 
+// Whether the caller offered `form`: the text or a narrower wording, either whole or with an
+// ellipsis in the place that the caller allowed. This says nothing about which of them is chosen.
+pub spec fn Forms.offers(self, form: Phrase) -> Bool {
+  @is_wording(form)
+    or (@cut is some(place) and any wording: Phrase {
+      @is_wording(wording) and cuts.is_cut(form, wording, place, @ellipsis)
+    })
+}
+
+// Whether `form` is the text, or a wording that's narrower than that.
+spec fn Forms.is_wording(self, form: Phrase) -> Bool {
+  identical(form, @full)
+    or (form.width < @full.width and any wording in @shorter { identical(form, wording) })
+}
+
 // Whether the segment may be shown as `form`: its text, a wording that's narrower than that, or its
 // narrowest wording with an ellipsis in the place that the caller allowed.
 pub spec fn Forms.allows(self, form: Phrase) -> Bool {
@@ -51,17 +66,16 @@ pub spec fn Forms.allows(self, form: Phrase) -> Bool {
     every character in form.characters { @has_character(character) }
   }
 
-  identical(form, @full)
-    or (form.width < @full.width and any wording in @shorter { identical(form, wording) })
+  @is_wording(form)
     or (@cut is some(place) and any wording: Phrase {
       @is_narrowest_wording(wording) and cuts.is_cut(form, wording, place, @ellipsis)
     })
 }
 
-// Whether the segment allows nothing that's narrower than `form`.
+// Whether the segment offers nothing that's narrower than `form`.
 pub spec fn Forms.is_narrowest(self, form: Phrase) -> Bool {
   every other: Phrase {
-    if @allows(other) { form.width <= other.width }
+    if @offers(other) { form.width <= other.width }
   }
 }
 

@@ -62,7 +62,8 @@ pub spec fn drop_only_without_room(
   }
 }
 
-// Whether every line that would save the segment at `at` is too wide, whichever forms it uses.
+// Whether every line that would save the segment at `at` is too wide, whichever of the caller's
+// forms it uses.
 pub spec fn has_no_room(
   at: Int,
   parts: [Phrase?],
@@ -80,7 +81,10 @@ pub spec fn has_no_room(
 pub spec fn saves(rival: [Phrase?], at: Int, parts: [Phrase?], segments: [Forms]) -> Bool {
   0 <= at < segments.size
     and parts.size == segments.size
-    and are_allowed(rival, segments)
+    and rival.size == segments.size
+    and (every other, part in rival {
+      if part is some(form) { segments[other].offers(form) }
+    })
     and rival[at] is not none
     and every other, segment in segments {
       if segment.priority > segments[at].priority {

@@ -1,0 +1,68 @@
+// Checks that nothing is dropped needlessly, by listing every form that the caller offered. Unlike
+// the model, this has no idea how a form is chosen, so it can't share a mistake in that.
+import fitline { Place, Segment, fit }
+import unicode
+
+table Letter | text: Str | width: Size {
+  invisible  | "_"       | 0
+  thin       | "i"       | 1
+  normal     | "a"       | 2
+  wide       | "W"       | 5
+}
+
+type Word = List<Letter> where it.size <= 6
+type Mark = List<Letter> where it.size <= 2
+data Item { text: Word, shorter: List<Word>, cut: Place? }
+
+fn text_of(letters: [Letter]) -> Text { letters.map(letter => letter.text).join("") }
+fn width_of(letters: [Letter]) -> Int { letters.sum(letter => letter.width) }
+fn characters(text: Str) -> List<Str> { unicode.graphemes(text).list() }
+
+fn measure(character: Str) -> Size {
+  (Letter.all.first_where(letter => letter.text == character) else panic("not a letter")).width
+}
+
+fn Item.segment(self) -> Segment {
+  Segment { text: text_of(@text), shorter: @shorter.map(word => text_of(word)), cut: @cut }
+}
+
+// The text and each narrower wording, whole and cut in every way that the item allows.
+fn Item.forms(self, ellipsis: [Letter]) -> List<List<Letter>> {
+  var forms = List<List<Letter>>()
+  for word in [@text].list() + @shorter.filter(word => width_of(word) < width_of(@text)) {
+    forms.push(word)
+    place = @cut else continue
+    for head in 0..word.size {
+      for tail in head + 1..=word.size {
+        is_head_right = if place == :start { head == 0 } else { width_of(word[..head]) > 0 }
+        is_tail_right = if place == :end { tail == word.size } else { width_of(word[tail..]) > 0 }
+        if is_head_right and is_tail_right { forms.push(word[..head] + ellipsis + word[tail..]) }
+      }
+    }
+  }
+
+  forms
+}
+
+test "a lone segment is shown whenever any of its forms fits" (item: Item, ellipsis: Mark) {
+  forms = item.forms(ellipsis)
+  for width in 0..=width_of(item.text) {
+    line = fit([item.segment()], width, characters, measure, "", text_of(ellipsis))
+    fitting = forms.filter(form => width_of(form) <= width).map(form => text_of(form))
+    expect if fitting.is_empty() { line == "" } else { fitting.has(line) }
+  }
+}
+
+test "equals all survive if their narrowest forms fit together" (items: [Item; 3], ellipsis: Mark) {
+  narrowest = items.map(item => item.forms(ellipsis).map(form => width_of(form)).sorted()[0])
+  line = fit(
+    items.map(item => item.segment()),
+    narrowest.sum(),
+    characters,
+    character => if character == "|" { 0 } else { measure(character) },
+    "|",
+    text_of(ellipsis),
+  )
+
+  expect line.count("|") == 2
+}
