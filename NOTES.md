@@ -8,10 +8,6 @@
 - **Does a less important segment come back when a more important one leaves room?** We say no,
   since the fitting is greedy. So if the most important segment can't be made to fit, the line is
   empty, even though a lesser one would have fitted.
-- **May any wording be cut, or only the narrowest?** We say only the narrowest, so that's what
-  "narrowest form" means in rule 7: the narrowest wording, or its deepest cut. Now and then another
-  wording's cut would be narrower still. "Japan" with the wording "日本" is dropped at 2 columns,
-  where "日…" doesn't fit and "J…" would have.
 - **Does an empty segment get a separator?** We say yes, so that a line that fits is exactly its
   segments joined. A caller who wants no gap leaves the segment out.
 
@@ -23,13 +19,15 @@
 5. A segment only shows as its text, as one of its shorter wordings, or with an ellipsis in the
    place that I allowed.
 6. A segment loses nothing while a less important one is still on the line.
-7. A segment is only dropped if its narrowest form has no room beside the more important segments,
-   taken in full, and the earlier survivors of its own priority, in their narrowest forms.
+7. A segment is only dropped if none of its wordings, whole or cut, has room beside the more
+   important segments, taken in full, and the earlier survivors of its own priority, in their
+   narrowest forms.
 8. I always get a line, as long as my `split` keeps the text and my `measure` isn't negative.
 
 ## Other rules
 - A negative width gives an empty line.
-- Of wordings that are equally wide, the first is used. One that's no narrower than the text never is.
+- Of wordings that are equally wide, the first that fits, or can be cut to fit, is used. One that's
+  no narrower than the text is never used, even for a cut.
 - A cut in the middle adds each character to the side that's narrower so far, or to the start if
   they're equal. If that character doesn't fit, the other side gets the room.
 - When equals share room, the one that needs least chooses first, and on a tie the earlier does.

@@ -54,9 +54,9 @@ demo/main.stet has a fuller status bar, and a label in a printer's proportional 
 1. **The lowest priority goes first.** Its segments shrink, and are all dropped before a higher
    priority loses anything. They don't come back if that leaves room, so the line may be short, or
    empty.
-2. **A segment shrinks** to its widest wording that fits. If none fits and it has a `cut`, its
-   narrowest wording is cut. A cut keeps at least one character that has some width, and a cut in the
-   middle keeps one on each side.
+2. **A segment shrinks** to its widest wording that fits. If none fits and it has a `cut`, the
+   narrowest wording that can be cut to fit is cut, and the text counts as a wording. A cut keeps at
+   least one character that has some width, and a cut in the middle keeps one on each side.
 3. **Equal priorities all shrink before one is dropped.** From left to right, each stays if its
    narrowest form still fits. Those that stay share the remaining room evenly, and what one can't
    use goes to the others.
@@ -69,12 +69,14 @@ Proved of the text that `fit` returns, taking your `split` and `measure` to be r
   line is empty.
 - A line that already fits is exactly its segments' texts, joined by the separator.
 - The surviving segments keep their order, with one separator between each pair.
-- Each is its text, a wording that's narrower than that, or its narrowest wording with an ellipsis in
-  the place that you allowed. Each side that a cut keeps has a character with some width.
+- Each is its text or a wording that's narrower than that, either whole or with an ellipsis in the
+  place that you allowed. Each side that a cut keeps has a character with some width.
+- A wording is only cut if no narrower wording could be cut to the same width or less.
 - A segment loses nothing while a less important one is on the line, or if there's room for all the
   segments that are at least as important.
-- A segment is only dropped if none of those forms fits beside the more important segments in full
-  and the earlier survivors of its own priority, however far those survivors shrink.
+- A segment is only dropped if neither its text nor a narrower wording, whole or in any such cut,
+  fits beside the more important segments in full and the earlier survivors of its own priority,
+  however far those survivors shrink.
 
 `fit` is also proved to return, for any segments and any width, as long as memory lasts and your two
 functions return. It has one panic of its own, which is proved to happen only if `split`'s characters
@@ -93,6 +95,7 @@ proportional fonts:
 - that a segment which has to shrink uses the room that it's given: the widest wording that fits, or as
   much of a cut as fits. The proofs would let it show any allowed form that fits.
 - how a cut in the middle divides its room, and how equal priorities share theirs
+- which of two equally wide wordings is used
 
 That the time doesn't grow with the square of the input is only tested, on one very long text and on
 very many segments.

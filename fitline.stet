@@ -16,7 +16,8 @@ pub data Segment {
   priority: Int = 0,  // A higher number is more important.
   // Other wordings, in any order. If the text doesn't fit, the widest of these that does is used.
   shorter: List<Text> = [],
-  // If no wording fits, an ellipsis replaces this part of the narrowest. With none, it's never cut.
+  // If no wording fits, an ellipsis replaces this part of the narrowest one that it can make fit.
+  // With none, the segment is never cut.
   cut: Place? = none,
 }
 

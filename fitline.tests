@@ -108,6 +108,7 @@ test "of wordings that are equally wide, the first is used" {
 test "a wording that's no narrower than the text is never used" {
   segment = Segment { text: "May", shorter: ["Mai", "month five"] }
   expect line([segment], each(3, 20)) == "May" and line([segment], 2) == ""
+  expect line([Segment { text: "日本", shorter: ["Japan"], cut: :end }], 2) == ""
 }
 
 test "a less important segment shrinks and is dropped before a more important one shrinks" {
@@ -180,7 +181,7 @@ test "a text that's no wider than its cut stays whole" {
   expect line([cuttable("ab", :end), cuttable("wxyz", :end)], 5) == "ab w…"
 }
 
-test "a whole wording is preferred to a cut, and only the narrowest is cut" {
+test "a whole wording is preferred to a cut, and the narrowest is cut first" {
   oil = Segment { text: "Extra Virgin Olive Oil", shorter: ["Olive Oil", "Virgin Oil"], cut: :end }
   expect [21, 9, 8].map(width => line([oil], width)) == ["Virgin Oil", "Olive Oil", "Olive O…"]
 }
@@ -190,6 +191,12 @@ test "a wider wording is cut if no cut of a narrower one fits" {
   expect shrinking(japan, 5) == ["Japan", "日本", "日…", "J…", ""]
   station = Segment { text: "Tokyo Station", shorter: ["東京駅"], cut: :middle }
   expect shrinking(station, 6) == ["東京駅", "東…駅", "To…n", "T…n", "", ""]
+}
+
+test "of wordings that are equally wide, the first that can be cut to fit is cut" {
+  expect line([Segment { text: "Tokyo Station", shorter: ["東京", "Toky", "Stn."], cut: :end }], 2)
+    == "T…"
+  expect line([Segment { text: "Thursday", shorter: ["Thur", "THUR"], cut: :end }], 3) == "Th…"
 }
 
 test "widths can be in a proportional font's units" {

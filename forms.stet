@@ -14,14 +14,22 @@ pub data Forms {
 pub fn Forms.narrowest(self) -> Phrase {
   claim @allows(result) and @is_narrowest(result)
 
-  wording = @narrowest_wording()
-  place = @cut else return wording
-  cut = cuts.narrowest(wording, place, @ellipsis) else return wording
-  if cut.width < wording.width { cut } else { wording }
+  wordings = @wordings()
+  var best: Phrase = wordings[0]
+  place = @cut else return best
+  for at, wording in wordings {
+    invariant @allows(best) and best.width <= wordings[0].width
+    invariant every earlier in 0..at { @cuts_are_wider(wordings[earlier], best.width - 1) }
+
+    cut = cuts.narrowest(wording, place, @ellipsis) else continue
+    if cut.width < best.width { best = cut }
+  }
+
+  best
 }
 
 // Returns the best form that's at most `room` wide: the full text, or else the widest wording, or
-// else as much as fits of the narrowest wording.
+// else as much as fits of the narrowest wording that can be cut to fit.
 pub fn Forms.best_within(self, room: Width) -> Phrase? {
   claim if result is some(form) { form.width <= room and @allows(form) }
   claim every other: Phrase {
@@ -31,17 +39,39 @@ pub fn Forms.best_within(self, room: Width) -> Phrase? {
   if @full.width <= room { return @full }
   fitting = @shorter.filter(wording => wording.width <= room)
   if fitting.max_by(wording => wording.width) is some(widest) { return widest }
-  cuts.widest_within(@narrowest_wording(), try @cut, @ellipsis, room)
-}
 
-fn Forms.narrowest_wording(self) -> read Phrase {
-  claim @is_narrowest_wording(result)
-  claim every other: Phrase {
-    if @is_narrowest_wording(other) { identical(other, result) }
+  place = try @cut
+  wordings = @wordings()
+  for at, wording in wordings {
+    invariant every earlier in 0..at { @cuts_are_wider(wordings[earlier], room) }
+
+    if cuts.widest_within(wording, place, @ellipsis, room) is some(cut) { return cut }
   }
 
-  shortest = @shorter.min_by(wording => wording.width) else return @full
-  if shortest.width < @full.width { shortest } else { @full }
+  none
+}
+
+// Returns the text and the wordings that are narrower than it, starting with the narrowest.
+fn Forms.wordings(self) -> List<read Phrase> {
+  claim result.size > 0 and every wording in result { @is_wording(wording) }
+  claim every wording: Phrase {
+    if @is_wording(wording) {
+      any each in result { identical(each, wording) }
+    }
+  }
+
+  claim every at in 0..result.size {
+    every earlier in 0..at { result[earlier].width <= result[at].width }
+  }
+
+  var wordings = List<read Phrase>()
+  for wording in @shorter {
+    if wording.width < @full.width { wordings.push(wording) }
+  }
+
+  wordings.push(@full)
+  wordings.sort_by(wording => wording.width)
+  wordings
 }
 
 // Whether the caller offered `form`: the text or a narrower wording, either whole or with an
@@ -59,8 +89,8 @@ spec fn Forms.is_wording(self, form: Phrase) -> Bool {
     or (form.width < @full.width and any wording in @shorter { identical(form, wording) })
 }
 
-// Whether the segment may be shown as `form`: its text, a wording that's narrower than that, or its
-// narrowest wording with an ellipsis in the place that the caller allowed.
+// Whether the segment may be shown as `form`. It has to be offered, and a wording may only be cut
+// if no narrower wording could be cut to that width.
 pub spec fn Forms.allows(self, form: Phrase) -> Bool {
   claim if result {
     every character in form.characters { @has_character(character) }
@@ -68,8 +98,21 @@ pub spec fn Forms.allows(self, form: Phrase) -> Bool {
 
   @is_wording(form)
     or (@cut is some(place) and any wording: Phrase {
-      @is_narrowest_wording(wording) and cuts.is_cut(form, wording, place, @ellipsis)
+      @is_wording(wording)
+        and cuts.is_cut(form, wording, place, @ellipsis)
+        and every narrower: Phrase {
+          if @is_wording(narrower) and narrower.width < wording.width {
+            @cuts_are_wider(narrower, form.width)
+          }
+        }
     })
+}
+
+// Whether no cut of `wording` fits in `room`.
+spec fn Forms.cuts_are_wider(self, wording: Phrase, room: Int) -> Bool {
+  every form: Phrase {
+    if @cut is some(place) and cuts.is_cut(form, wording, place, @ellipsis) { form.width > room }
+  }
 }
 
 // Whether the segment offers nothing that's narrower than `form`.
@@ -77,16 +120,6 @@ pub spec fn Forms.is_narrowest(self, form: Phrase) -> Bool {
   every other: Phrase {
     if @offers(other) { form.width <= other.width }
   }
-}
-
-// Whether `wording` is the first of the narrowest, where the text comes before its other wordings.
-spec fn Forms.is_narrowest_wording(self, wording: Phrase) -> Bool {
-  (identical(wording, @full) and every other in @shorter { @full.width <= other.width })
-    or (wording.width < @full.width and any at in 0..@shorter.size {
-      identical(wording, @shorter[at])
-        and (every other in @shorter { wording.width <= other.width })
-        and every earlier in 0..at { wording.width < @shorter[earlier].width }
-    })
 }
 
 pub spec fn Forms.has_character(self, character: Character) -> Bool {

@@ -72,7 +72,12 @@ fn Line.best(self, item: Item, room: Int) -> Glyphs? {
   }
 
   place = try item.cut
-  text = ([item.text].list() + item.shorter).sorted_by(each => @width_of(each))[0]
+  narrower = item.shorter.filter(each => @width_of(each) < @width_of(item.text))
+  wordings = ([item.text].list() + narrower).sorted_by(each => @width_of(each))
+  wordings.filter_map(text => @best_cut(text, place, room)).first()
+}
+
+fn Line.best_cut(self, text: [Glyph], place: Place, room: Int) -> Glyphs? {
   var head = 0, tail = 0  // How many glyphs are kept at each end.
   while place != :start and head < text.size and @width_of(text.first_items(head)) == 0 {
     head += 1
