@@ -1,5 +1,5 @@
-// Checks that nothing is dropped needlessly, by listing every form that the caller offered. Unlike
-// the model, this has no idea how a form is chosen, so it can't share a mistake in that.
+// Checks that nothing is lost needlessly, by listing every form that the caller offered. Unlike the
+// model, this has no idea how a form is chosen, so it can't share a mistake in that.
 import fitline { Place, Segment, fit }
 import unicode
 
@@ -53,16 +53,38 @@ test "a lone segment is shown whenever any of its forms fits" (item: Item, ellip
   }
 }
 
-test "equals all survive if their narrowest forms fit together" (items: [Item; 3], ellipsis: Mark) {
-  narrowest = items.map(item => item.forms(ellipsis).map(form => width_of(form)).sorted()[0])
+// Fits the items as equals, with a separator that takes no room, and returns those that survive.
+fn survivors(items: [Item], width: Int, ellipsis: [Letter]) -> List<Text> {
   line = fit(
     items.map(item => item.segment()),
-    narrowest.sum(),
+    width,
     characters,
     character => if character == "|" { 0 } else { measure(character) },
     "|",
     text_of(ellipsis),
   )
 
-  expect line.count("|") == 2
+  line.split('|').map(part => Text(part))
+}
+
+fn least_room(items: [Item], ellipsis: [Letter]) -> Int {
+  items.sum(item => item.forms(ellipsis).map(form => width_of(form)).sorted()[0])
+}
+
+test "equals all survive if their narrowest forms fit together" (items: [Item; 3], ellipsis: Mark) {
+  expect survivors(items, least_room(items, ellipsis), ellipsis).size == 3
+}
+
+test "the room that equals leave is too little for any of them to show a wider wording" (
+  items: [Item; 3],
+  ellipsis: Mark,
+) {
+  for width in least_room(items, ellipsis)..=items.sum(item => width_of(item.text)) {
+    shown = survivors(items, width, ellipsis).map(part => characters(part).sum(measure))
+    spare = width - shown.sum()
+    for at, item in items {
+      wordings = Item { ..item, cut: none }.forms(ellipsis)
+      expect not wordings.any(wording => shown[at] < width_of(wording) <= shown[at] + spare)
+    }
+  }
 }
