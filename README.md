@@ -38,8 +38,8 @@ demo/main.stet has a fuller status bar, and a label in a printer's proportional 
 `fit(segments, width, split, measure, separator = " ", ellipsis = "…")` returns the line.
 
 - `split` returns a text's displayed characters. Together they have to make up exactly that text.
-- `measure` returns one character's width, which can't be negative. Any whole unit will do, such as
-  columns or dots. Widths are taken to add up, so kerning and ligatures aren't counted.
+- `measure` returns one character's width, from 0 to 2^56. Any whole unit will do, such as columns or
+  dots. Widths are taken to add up, so kerning and ligatures aren't counted.
 - `separator` and `ellipsis` are split and measured like any other text, and may be empty.
 
 | A `Segment`'s field | Default | Meaning |
@@ -58,8 +58,9 @@ demo/main.stet has a fuller status bar, and a label in a printer's proportional 
    narrowest wording that can be cut to fit is cut, and the text counts as a wording. A cut keeps at
    least one character that has some width, and a cut in the middle keeps one on each side.
 3. **Equal priorities all shrink before one is dropped.** From left to right, each stays if its
-   narrowest form still fits. Those that stay share the remaining room evenly, and what one can't
-   use goes to the others.
+   narrowest form still fits. Those that stay are offered even shares of the remaining room, starting
+   with the one that needs least, and what one can't use is shared by those still waiting. What's left
+   at the end goes to the leftmost that can use it, so equals can end up uneven.
 
 ## What's proved, and what's tested
 
@@ -80,12 +81,14 @@ Proved of the text that `fit` returns, taking your `split` and `measure` to be r
 
 `fit` is also proved to return, for any segments and any width, as long as memory lasts and your two
 functions return. It has one panic of its own, which is proved to happen only if `split`'s characters
-don't make up their text. That's checked on every call, as is that no width from `measure` is negative.
+don't make up their text. That's checked on every call, as is that each width from `measure` is from
+0 to 2^56.
 
 Where the proofs stop:
 - They say nothing about whether `split` finds the right characters, or `measure` the right widths.
 - Widths are those of each text's own characters. If characters merge once they're side by side, as a
-  bare accent does with the separator before it, the line may be displayed at another width.
+  bare accent does with the separator before it, the line may be displayed at another width, even one
+  that's over `width`. That can happen on either side of a separator or an ellipsis.
 - They're checked here for `fit` by itself, and with the demo's functions. Stet doesn't carry them over
   to your own `split` and `measure`. To have the rules about the text checked with those, claim
   `is_fitted` on your function that calls `fit`, as `fit_columns` does in demo/main.stet.
@@ -98,4 +101,5 @@ proportional fonts:
 - which of two equally wide wordings is used
 
 That the time doesn't grow with the square of the input is only tested, on one very long text and on
-very many segments.
+very many segments. It does grow with the ellipsis's length times the number of wordings that may
+be cut.

@@ -44,6 +44,10 @@ test "an empty segment keeps its separator" {
   expect line([plain("a"), plain(""), plain("b")], 4, "|") == "a||b"
 }
 
+test "an empty wording keeps its separator too" {
+  expect line([plain("a", 1), Segment { text: "long", shorter: [""] }], 7, " | ") == "a | "
+}
+
 test "any Int is a priority" {
   segments = [plain("low", Int.min_value()), plain("high", Int.max_value())]
   expect line(segments, 8) == "low high" and line(segments, 7) == "high"
@@ -80,6 +84,13 @@ test "a negative width from measure is a panic" {
   sim.allow_panics(1)
   expect tasks.isolated(
     () => fit([plain("ab")], 9, graphemes, character => character.size - 2)
+  ) fails tasks.StopReport { .. }
+}
+
+test "a width over 2^56 from measure is a panic" {
+  sim.allow_panics(1)
+  expect tasks.isolated(
+    () => fit([plain("ab")], 9, graphemes, character => (1 << 56) + character.size)
   ) fails tasks.StopReport { .. }
 }
 
@@ -230,6 +241,16 @@ test "room that no share could use goes to the first equal that can use it" {
   ]
 
   expect line(segments, 13) == "Wednesday 6/1" and line(segments, 12) == "Wed 6/1"
+}
+
+test "the share that the neediest equal can't use isn't divided, so the others end up uneven" {
+  segments = [
+    cuttable("abcdefghijklmnopqrst", :end),
+    cuttable("ABCDEFGHIJKLMNOPQRST", :end),
+    Segment { text: "0".repeat(30), shorter: ["0"] },
+  ]
+
+  expect line(segments, 20) == "abcdefghij… ABCDE… 0"
 }
 
 test "when an equal is dropped, the others get its room" {
