@@ -93,6 +93,7 @@ fn arrange(segments: [Forms], width: Int, gap: TextWidth) -> List<Phrase?> {
   prove every at, segment in segments {
     if segment.priority < contested { rules.has_no_room(at, layout.parts, segments, width, gap) }
   } by {
+    // Saving one would need the contested segments in full, and they don't fit.
     no_room_below(contested, at, layout.parts, segments, width, gap)
   }
 
