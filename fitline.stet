@@ -19,6 +19,9 @@ pub data Segment {
   // If no wording fits, an ellipsis replaces this part of the narrowest one that it can make fit.
   // With none, the segment is never cut.
   cut: Place? = none,
+  // How many characters with some width a cut has to keep, on each side if it's in the middle. Less
+  // than 1 counts as 1. It never rules out a whole text or wording.
+  minimum: Int = 1,
 }
 
 // Joins the segments into a line that's at most `width` wide, and may be empty. The least important
@@ -144,6 +147,7 @@ spec fn Segment.is_measured_as(
 ) -> Bool {
   forms.priority == @priority
     and forms.cut == @cut
+    and forms.minimum == (if @minimum < 1 { 1 } else { @minimum })
     and forms.ellipsis.is_measured(ellipsis, split, measure)
     and forms.full.is_measured(@text, split, measure)
     and forms.shorter.size == @shorter.size
@@ -181,6 +185,7 @@ fn Segment.forms(
     full: Phrase.measured(@text, split, measure),
     shorter: @shorter.map(wording => Phrase.measured(wording, split, measure)),
     cut: @cut,
+    minimum: max(@minimum, 1),
     ellipsis,
   }
 }

@@ -257,6 +257,44 @@ test "when an equal is dropped, the others get its room" {
   expect line([cuttable("abcdefgh", :end), plain("12:30")], 7) == "abcdef…"
 }
 
+test "a cut in the middle keeps its minimum on each side" {
+  branch = Segment { text: "feature/autumn-menu", cut: :middle, minimum: 3 }
+  expect [8, 7, 6].map(width => line([branch], width)) == ["feat…enu", "fea…enu", ""]
+}
+
+test "a wording that's too short for the minimum is passed over, and the next wider is cut" {
+  station = Segment { text: "Tokyo Station", shorter: ["東京駅"], cut: :end, minimum: 3 }
+  expect shrinking(station, 6) == ["東京駅", "Toky…", "Tok…", "", "", ""]
+}
+
+test "a minimum never rules out a whole text or wording" {
+  minimum = each(4, 10, Int.max_value())
+  day = Segment { text: "Wednesday", shorter: ["Wed"], cut: :end, minimum }
+  expect [9, 8, 3, 2].map(width => line([day], width)) == ["Wednesday", "Wed", "Wed", ""]
+}
+
+test "characters with no width don't count towards the minimum, and nor does the ellipsis" {
+  segment = Segment { text: "a\u{200b}bcdef", cut: :end, minimum: 3 }
+  expect line([segment], 4) == "a\u{200b}bc…" and line([segment], 3) == ""
+  mirrored = Segment { text: "fedcb\u{200b}a", cut: :start, minimum: 3 }
+  expect line([mirrored], 4) == "…cb\u{200b}a" and line([mirrored], 3) == ""
+}
+
+test "a minimum counts characters, and not columns or bytes" {
+  expect shrinking(Segment { text: "日本語です", cut: :start, minimum: 2 }, 5)
+    == ["…です", "", "", "", ""]
+}
+
+test "a minimum below 1 is 1" {
+  segment = Segment { text: "abcde", cut: :end, minimum: each(1, 0, -1, Int.min_value()) }
+  expect shrinking(segment, 3) == ["ab…", "a…", ""]
+}
+
+test "an equal is dropped before another goes below its minimum" {
+  segments = [Segment { text: "abcdefgh", cut: :end, minimum: 4 }, cuttable("stuvwxyz", :end)]
+  expect line(segments, 8) == "abcd… s…" and line(segments, 7) == "abcdef…"
+}
+
 // These would run out of time if the work grew with the square of the input.
 test "a very long text is cut" {
   text = "e\u{301}".repeat(100_000)

@@ -1,5 +1,5 @@
 // The forms in which one segment can be shown.
-import ./cuts { Place }
+import ./cuts { Minimum, Place }
 import ./phrase { Character, Phrase, Width }
 
 pub data Forms {
@@ -7,6 +7,7 @@ pub data Forms {
   full: Phrase,
   shorter: List<Phrase>,
   cut: Place?,
+  minimum: Minimum,
   ellipsis: read Phrase,
 }
 
@@ -21,7 +22,7 @@ pub fn Forms.narrowest(self) -> Phrase {
     invariant @allows(best) and best.width <= wordings[0].width
     invariant every earlier in 0..at { @cuts_are_wider(wordings[earlier], best.width - 1) }
 
-    cut = cuts.narrowest(wording, place, @ellipsis) else continue
+    cut = cuts.narrowest(wording, place, @minimum, @ellipsis) else continue
     if cut.width < best.width { best = cut }
   }
 
@@ -45,7 +46,7 @@ pub fn Forms.best_within(self, room: Width) -> Phrase? {
   for at, wording in wordings {
     invariant every earlier in 0..at { @cuts_are_wider(wordings[earlier], room) }
 
-    if cuts.widest_within(wording, place, @ellipsis, room) is some(cut) { return cut }
+    if cuts.widest_within(wording, place, @minimum, @ellipsis, room) is some(cut) { return cut }
   }
 
   none
@@ -75,11 +76,12 @@ fn Forms.wordings(self) -> List<read Phrase> {
 }
 
 // Whether the caller offered `form`: the text or a narrower wording, either whole or with an
-// ellipsis in the place that the caller allowed. This says nothing about which of them is chosen.
+// ellipsis in the place that the caller allowed, and no less than its minimum. This says nothing
+// about which of them is chosen.
 pub spec fn Forms.offers(self, form: Phrase) -> Bool {
   @is_wording(form)
     or (@cut is some(place) and any wording: Phrase {
-      @is_wording(wording) and cuts.is_cut(form, wording, place, @ellipsis)
+      @is_wording(wording) and cuts.is_cut(form, wording, place, @minimum, @ellipsis)
     })
 }
 
@@ -99,7 +101,7 @@ pub spec fn Forms.allows(self, form: Phrase) -> Bool {
   @is_wording(form)
     or (@cut is some(place) and any wording: Phrase {
       @is_wording(wording)
-        and cuts.is_cut(form, wording, place, @ellipsis)
+        and cuts.is_cut(form, wording, place, @minimum, @ellipsis)
         and every narrower: Phrase {
           if @is_wording(narrower) and narrower.width < wording.width {
             @cuts_are_wider(narrower, form.width)
@@ -111,7 +113,9 @@ pub spec fn Forms.allows(self, form: Phrase) -> Bool {
 // Whether no cut of `wording` fits in `room`.
 spec fn Forms.cuts_are_wider(self, wording: Phrase, room: Int) -> Bool {
   every form: Phrase {
-    if @cut is some(place) and cuts.is_cut(form, wording, place, @ellipsis) { form.width > room }
+    if @cut is some(place) and cuts.is_cut(form, wording, place, @minimum, @ellipsis) {
+      form.width > room
+    }
   }
 }
 

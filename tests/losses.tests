@@ -12,7 +12,8 @@ table Letter | text: Str | width: Size {
 
 type Word = List<Letter> where it.size <= 6
 type Mark = List<Letter> where it.size <= 2
-data Item { text: Word, shorter: List<Word>, cut: Place? }
+type Minimum = Int where 0 <= it <= 3
+data Item { text: Word, shorter: List<Word>, cut: Place?, minimum: Minimum }
 
 fn text_of(letters: [Letter]) -> Text { letters.map(letter => letter.text).join("") }
 fn width_of(letters: [Letter]) -> Int { letters.sum(letter => letter.width) }
@@ -23,7 +24,16 @@ fn measure(character: Str) -> Size {
 }
 
 fn Item.segment(self) -> Segment {
-  Segment { text: text_of(@text), shorter: @shorter.map(word => text_of(word)), cut: @cut }
+  Segment {
+    text: text_of(@text),
+    shorter: @shorter.map(word => text_of(word)),
+    cut: @cut,
+    minimum: @minimum,
+  }
+}
+
+fn Item.is_enough(self, side: [Letter]) -> Bool {
+  width_of(side) > 0 and side.count(letter => letter != :invisible) >= @minimum
 }
 
 // The text and each narrower wording, whole and cut in every way that the item allows.
@@ -34,8 +44,8 @@ fn Item.forms(self, ellipsis: [Letter]) -> List<List<Letter>> {
     place = @cut else continue
     for head in 0..word.size {
       for tail in head + 1..=word.size {
-        is_head_right = if place == :start { head == 0 } else { width_of(word[..head]) > 0 }
-        is_tail_right = if place == :end { tail == word.size } else { width_of(word[tail..]) > 0 }
+        is_head_right = if place == :start { head == 0 } else { @is_enough(word[..head]) }
+        is_tail_right = if place == :end { tail == word.size } else { @is_enough(word[tail..]) }
         if is_head_right and is_tail_right { forms.push(word[..head] + ellipsis + word[tail..]) }
       }
     }

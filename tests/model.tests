@@ -15,6 +15,7 @@ table Glyph | text: Str  | width: Int {
 
 type Glyphs = List<Glyph>
 type Rank = Int where 0 <= it <= 2  // With only three, ties are common.
+type Minimum = Int where -1 <= it <= 4
 type Word = List<Glyph> where it.size <= 16
 type Mark = List<Glyph> where it.size <= 3
 
@@ -23,7 +24,7 @@ type Mark = List<Glyph> where it.size <= 3
 type Dots = Int where 0 <= it <= 12 or (1 << 40) <= it <= (1 << 40) + 12
 type Font = [Dots; 7]
 
-data Item { text: Glyphs, priority: Rank, shorter: List<Glyphs>, cut: Place? }
+data Item { text: Glyphs, priority: Rank, shorter: List<Glyphs>, cut: Place?, minimum: Minimum = 1 }
 
 // With no font, the line is for a terminal.
 data Line { items: List<Item>, separator: Mark, ellipsis: Mark, font: Font? = none }
@@ -46,6 +47,7 @@ fn Line.fitted(self, width: Int) -> Text {
     priority: item.priority,
     shorter: item.shorter.map(text_of),
     cut: item.cut,
+    minimum: item.minimum,
   })
 
   fit(
@@ -74,16 +76,21 @@ fn Line.best(self, item: Item, room: Int) -> Glyphs? {
   place = try item.cut
   narrower = item.shorter.filter(each => @width_of(each) < @width_of(item.text))
   wordings = ([item.text].list() + narrower).sorted_by(each => @width_of(each))
-  wordings.filter_map(text => @best_cut(text, place, room)).first()
+  wordings.filter_map(text => @best_cut(text, place, max(item.minimum, 1), room)).first()
 }
 
-fn Line.best_cut(self, text: [Glyph], place: Place, room: Int) -> Glyphs? {
+fn Line.visible(self, glyphs: [Glyph]) -> Int { glyphs.count(glyph => @width_of([glyph]) > 0) }
+
+fn Line.best_cut(self, text: [Glyph], place: Place, minimum: Int, room: Int) -> Glyphs? {
   var head = 0, tail = 0  // How many glyphs are kept at each end.
-  while place != :start and head < text.size and @width_of(text.first_items(head)) == 0 {
+  while place != :start and head < text.size and @visible(text.first_items(head)) < minimum {
     head += 1
   }
 
-  while place != :end and tail < text.size and @width_of(text.last_items(tail)) == 0 { tail += 1 }
+  while place != :end and tail < text.size and @visible(text.last_items(tail)) < minimum {
+    tail += 1
+  }
+
   var best = try @cut_within(text, head, tail, room)
   loop {
     longer_head = if place == :start { none } else { @cut_within(text, head + 1, tail, room) }
@@ -154,13 +161,14 @@ fn Line.refill(self, edit parts: List<Glyphs?>, priority: Int, width: Int) {
 // Picks a width from just below 0 to just above the whole line's, where the fitting has work to do.
 fn Line.width_for(self, pick: u64) -> Int { Int(pick % u64(@full_width() + 3)) - 1 }
 
-// The same line on a terminal, and in the font.
-fn Line.in_both(self, font: Font) -> List<Line> {
-  [Line { ..self, font: none }, Line { ..self, font }]
+// The same line on a terminal and in the font, each with and without its optional settings.
+fn Line.variants(self, font: Font) -> List<Line> {
+  plain = Line { ..self, items: @items.map(item => Item { ..item, minimum: 1 }) }
+  [self, plain].flat_map(line => [Line { ..line, font: none }, Line { ..line, font }])
 }
 
 test "a line is fitted as the model fits it" (drawn: Line, font: Font, picks: [u64; 4]) {
-  for line in drawn.in_both(font) {
+  for line in drawn.variants(font) {
     for pick in picks {
       width = line.width_for(pick)
       expect line.fitted(width) == text_of(line.modeled(width))
@@ -182,24 +190,20 @@ fn Line.expect_steps(self, widest: Int, steps: Int) {
 }
 
 test "a line gives way step by step as the model's does" (drawn: Line, font: Font, pick: u64) {
-  for line in drawn.in_both(font) { line.expect_steps(line.width_for(pick), 6) }
+  for line in drawn.variants(font) { line.expect_steps(line.width_for(pick), 6) }
 }
 
 test "a lone segment gives way as the model's does, whichever cut it allows" (
   text: Word,
   shorter: List<Word>,
+  minimum: Minimum,
   ellipsis: Mark,
   font: Font,
 ) {
   for cut in [none, some(Place.start), some(Place.middle), some(Place.end)] {
-    line = Line {
-      items: [Item { text, priority: 0, shorter: shorter.map(word => word), cut }],
-      separator: [],
-      ellipsis,
-      font,
-    }
-
-    line.expect_steps(line.full_width(), 30)
+    item = Item { text, priority: 0, shorter: shorter.map(word => word), cut, minimum }
+    drawn = Line { items: [item], separator: [], ellipsis }
+    for line in drawn.variants(font) { line.expect_steps(line.full_width(), 30) }
   }
 }
 
@@ -208,7 +212,7 @@ test "the returned text, measured afresh, is whole glyphs and isn't too wide" (
   font: Font,
   pick: u64,
 ) {
-  for line in drawn.in_both(font) {
+  for line in drawn.variants(font) {
     width = line.width_for(pick)
     fitted = line.fitted(width)
     expect characters(fitted).all(each => Glyph.all.any(glyph => glyph.text == each))
@@ -217,7 +221,7 @@ test "the returned text, measured afresh, is whole glyphs and isn't too wide" (
 }
 
 test "a line that fits exactly is unchanged" (drawn: Line, font: Font) {
-  for line in drawn.in_both(font) {
+  for line in drawn.variants(font) {
     expect line.fitted(line.full_width()) == text_of(line.joined(line.in_full()))
   }
 }
