@@ -13,7 +13,9 @@ pub type Place = cuts.Place
 
 pub data Segment {
   text: Text,
-  priority: Int = 0,  // A higher number is more important.
+  priority: Int = 0,  // When it shrinks. A higher number is more important, and shrinks later.
+  // When it's dropped. If this is missing or below the priority, it equals the priority.
+  keep_priority: Int? = none,
   // Other wordings, in any order. If the text doesn't fit, the widest of these that does is used.
   shorter: List<Text> = [],
   // If no wording fits, an ellipsis replaces this part of the narrowest one that it can make fit.
@@ -146,6 +148,8 @@ spec fn Segment.is_measured_as(
   measure: fn(Str) -> Size,
 ) -> Bool {
   forms.priority == @priority
+    and forms.keep_priority
+      == (if @keep_priority is some(keep) and keep > @priority { keep } else { @priority })
     and forms.cut == @cut
     and forms.minimum == (if @minimum < 1 { 1 } else { @minimum })
     and forms.ellipsis.is_measured(ellipsis, split, measure)
@@ -182,6 +186,7 @@ fn Segment.forms(
 
   Forms {
     priority: @priority,
+    keep_priority: max(@keep_priority else @priority, @priority),
     full: Phrase.measured(@text, split, measure),
     shorter: @shorter.map(wording => Phrase.measured(wording, split, measure)),
     cut: @cut,

@@ -4,12 +4,13 @@ import ./phrase { Character, Phrase, Width }
 
 pub data Forms {
   priority: Int,
+  keep_priority: Int,
   full: Phrase,
   shorter: List<Phrase>,
   cut: Place?,
   minimum: Minimum,
   ellipsis: read Phrase,
-}
+} where priority <= keep_priority
 
 // Returns the form that takes the least room. A whole wording wins a tie with a cut.
 pub fn Forms.narrowest(self) -> Phrase {

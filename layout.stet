@@ -6,7 +6,7 @@ part proofs/layout
 
 import ./forms { Forms }
 import ./phrase { Phrase, TextWidth, Width, cost_of, join, joined }
-import ./rules { are_allowed, full_cost }
+import ./rules { are_allowed }
 
 // Fits the segments into one line.
 pub fn line(segments: [Forms], width: Int, separator: Phrase) -> Phrase {
@@ -46,78 +46,66 @@ fn arrange(segments: [Forms], width: Int, gap: TextWidth) -> List<Phrase?> {
   if width < 0 { return segments.map(_ => none) }
 
   budget = width + gap
-  contested = contested_priority(segments, budget, gap)
-    else return segments.map(segment => some(segment.full))
+  level = find_level(segments, budget, gap) else return segments.map(segment => some(segment.full))
+  var layout = Layout.new(segments.map(segment => reserved_form(segment, level)), gap, budget)
 
-  var layout = Layout {
-    parts: segments.map(segment => if segment.priority > contested { segment.full } else { none }),
-    gap,
-    budget,
-    spare: budget - cost_above(segments, contested, gap),
-  }
-
-  // Equals all get their narrowest form before any gets more, so they shrink before one is dropped.
-  var sharers = List<Sharer>()
+  // These all get their narrowest form before any gets more, so they shrink before one is dropped.
   for at, segment in segments {
-    invariant every sharer in sharers {
-      0 <= sharer.at < segments.size
-        and segments[sharer.at].priority == contested
-        and layout.parts[sharer.at] is not none
-    }
-
-    invariant every i, each in segments {
-      if each.priority > contested { identical(layout.parts[i], some(each.full)) }
-    }
-
-    invariant every i, each in segments {
-      if each.priority < contested { layout.parts[i] is none }
-    }
-
-    invariant are_narrowest(layout.parts, segments, contested)
-    invariant every i in 0..at {
-      if segments[i].priority == contested and layout.parts[i] is none {
-        rules.has_no_room(i, layout.parts, segments, width, gap)
-      }
-    }
-
-    if segment.priority != contested { continue }
-    form = segment.narrowest()
-    need = segment.full.width - form.width
-    proof no_room_if_narrowest_is_too_wide(at, form, layout.parts, segments, width, gap)
-    if layout.admit(at, form) { sharers.push(Sharer { at, need }) }
+    if segment.keep_priority == level { layout.admit(at, segment.narrowest()) }
   }
 
-  layout.share_spare(segments, sharers)
-
-  // The loop showed why an equal was dropped. This is why the less important segments were.
-  prove every at, segment in segments {
-    if segment.priority < contested { rules.has_no_room(at, layout.parts, segments, width, gap) }
-  } by {
-    // Saving one would need the contested segments in full, and they don't fit.
-    no_room_below(contested, at, layout.parts, segments, width, gap)
-  }
-
+  layout.share_by_priority(segments, level)
   layout.parts
+}
+
+// Returns what a segment is sure to show at this level, or none if it may be dropped.
+fn reserved_form(segment: Forms, level: Int) -> Phrase? {
+  if segment.priority > level { return segment.full }
+  if segment.keep_priority > level { return segment.narrowest() }
+  none
 }
 
 // A line's width, which is an Int, plus one gap.
 type Budget = Width where 0 <= it <= 1 << 113
 
 // A segment that's on the line in its narrowest form, and the room that it needs to be in full.
-type Sharer { at: Int, need: Width }
+type Sharer { at: Int, priority: Int, need: Width }
 
 // What each segment shows so far, and how much of the budget is unspent.
 type Layout { parts: List<Phrase?>, gap: TextWidth, budget: Budget, spare: Width }
   claim 0 <= @spare <= @budget and cost_of(@parts, @gap) + @spare == @budget
 
-// Adds a segment to the line, or returns false if there's no room for it.
-fn Layout.admit(edit self, at: Int, take form: Phrase) -> Bool {
+fn Layout.new(take parts: List<Phrase?>, gap: TextWidth, budget: Budget) -> Layout {
+  proved require cost_of(parts, gap) <= budget
+
+  cost: Width = parts.sum(part => if part is some(form) { form.width + gap } else { 0 })
+  Layout { parts, gap, budget, spare: budget - cost }
+}
+
+// Adds a segment to the line, if there's room for it.
+fn Layout.admit(edit self, at: Int, take form: Phrase) {
   require @parts[at] is none
 
-  if form.width + @gap > @spare { return false }
+  if form.width + @gap > @spare { return }
   @spare -= form.width + @gap
   @parts[at] = form
-  true
+}
+
+// Offers the spare room to the survivors that have shrunk, one priority at a time from the highest.
+fn Layout.share_by_priority(edit self, segments: [Forms], level: Int) {
+  from segments
+
+  var sharers = List<Sharer>()
+  for at, segment in segments {
+    if segment.priority <= level and @parts[at] is some(form) {
+      sharers.push(Sharer { at, priority: segment.priority, need: segment.full.width - form.width })
+    }
+  }
+
+  sharers.sort_by(sharer => sharer.priority)
+  for equals in reverse sharers.chunks_by(sharer => sharer.priority) {
+    @share_spare(segments, equals)
+  }
 }
 
 // Offers the sharers equal parts of the spare room. Those that need least go first, so that what
@@ -158,43 +146,35 @@ fn Layout.widen(edit self, at: Int, segment: Forms, extra: Width) {
   @parts[at] = form
 }
 
-// Returns the priority at which the room runs out, or none if everything fits. Segments above it
-// are shown in full, those below it are dropped, and those that have it share what's left.
-fn contested_priority(segments: [Forms], budget: Budget, gap: TextWidth) -> Int? {
-  claim if result is some(contested) {
-    full_cost(segments, contested + 1, gap) <= budget < full_cost(segments, contested, gap)
-  } else {
-    segments.sum(segment => segment.full.width + gap) <= budget
-  }
-
-  charges =
-    segments.map(segment => Charge { priority: segment.priority, cost: segment.full.width + gap })
-  ranked = charges.sorted_by(charge => charge.priority)
-  prove every charge in ranked { charge.cost >= 0 }
+// Returns the lowest level at which the reserved forms fit, or none if everything fits in full.
+fn find_level(segments: [Forms], budget: Budget, gap: TextWidth) -> Int? {
+  ranked = charges_for(segments, gap).sorted_by(charge => charge.rank)
   var total: Width = 0
-  for at, charge in reverse ranked {
-    invariant total == ranked[at..].sum(each => each.cost) and total <= budget
-
+  for charge in reverse ranked {
     total += charge.cost
-    if total > budget {
-      prove full_cost(segments, charge.priority, gap) == charged_from(ranked, charge.priority)
-      prove full_cost(segments, charge.priority + 1, gap)
-        == charged_from(ranked, charge.priority + 1)
-      proof splits_at(ranked, at)
-      return charge.priority
-    }
+    if total > budget { return charge.rank }
   }
 
   none
 }
 
-// What it costs to show one segment in full.
-type Charge { priority: Int, cost: Width }
+// Room that's reserved at every level below `rank`.
+type Charge { rank: Int, cost: Width }
 
-// The cost of showing in full every segment that's more important than `priority`.
-fn cost_above(segments: [Forms], priority: Int, gap: TextWidth) -> Width {
-  proved require full_cost(segments, priority + 1, gap) <= 1 << 113
-  claim 0 <= result == full_cost(segments, priority + 1, gap)
+// A segment is charged for its narrowest form at its keep priority, and for the rest of its text at
+// its priority. If those are equal, one charge covers both, which saves finding the narrowest form.
+fn charges_for(segments: [Forms], gap: TextWidth) -> List<Charge> {
+  var charges = List<Charge>()
+  charges.reserve(segments.size)
+  for segment in segments {
+    if segment.keep_priority == segment.priority {
+      charges.push(Charge { rank: segment.priority, cost: segment.full.width + gap })
+    } else {
+      least = segment.narrowest().width
+      charges.push(Charge { rank: segment.keep_priority, cost: least + gap })
+      charges.push(Charge { rank: segment.priority, cost: segment.full.width - least })
+    }
+  }
 
-  segments.sum(segment => if segment.priority > priority { segment.full.width + gap } else { 0 })
+  charges
 }

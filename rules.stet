@@ -30,22 +30,29 @@ pub spec fn are_within(parts: [Phrase?], width: Int, gap: Int) -> Bool {
   }
 }
 
-// A segment loses nothing while a less important one is on the line.
+// A segment loses nothing while one whose keep priority is below its priority is on the line. Nor
+// is it dropped while one with a lower keep priority is on the line.
 pub spec fn follow_priority(parts: [Phrase?], segments: [Forms]) -> Bool {
   parts.size == segments.size and every at, segment in segments {
     every other, lesser in segments {
-      if lesser.priority < segment.priority and parts[other] is not none {
-        identical(parts[at], some(segment.full))
+      if parts[other] is not none {
+        (if lesser.keep_priority < segment.priority { identical(parts[at], some(segment.full)) })
+          and (if lesser.keep_priority < segment.keep_priority { parts[at] is not none })
       }
     }
   }
 }
 
-// A segment loses nothing if there's room for all that are at least as important.
+// A segment loses nothing if there's room for all of at least its priority in full, beside some
+// form of each other one whose keep priority is that high.
 pub spec fn are_whole_if_room(parts: [Phrase?], segments: [Forms], width: Int, gap: Int) -> Bool {
   parts.size == segments.size and every at, segment in segments {
-    if width >= 0 and full_cost(segments, segment.priority, gap) <= width + gap {
-      identical(parts[at], some(segment.full))
+    every rival: List<Phrase?> {
+      if width >= 0
+          and shows_all_above(rival, segment.priority - 1, segments)
+          and cost_of(rival, gap) <= width + gap {
+        identical(parts[at], some(segment.full))
+      }
     }
   }
 }
@@ -76,30 +83,26 @@ pub spec fn has_no_room(
   }
 }
 
-// Whether the line `rival` shows the segment at `at`, beside the more important segments in full
-// and the earlier ones of its own priority that `parts` shows.
+// Whether the line `rival` shows the segment at `at`, beside all that's above its keep priority and
+// the earlier segments with the same keep priority that `parts` shows.
 pub spec fn saves(rival: [Phrase?], at: Int, parts: [Phrase?], segments: [Forms]) -> Bool {
   0 <= at < segments.size
     and parts.size == segments.size
-    and rival.size == segments.size
-    and (every other, part in rival {
-      if part is some(form) { segments[other].offers(form) }
-    })
+    and shows_all_above(rival, segments[at].keep_priority, segments)
     and rival[at] is not none
-    and every other, segment in segments {
-      if segment.priority > segments[at].priority {
-        identical(rival[other], some(segment.full))
-      } else if segment.priority == segments[at].priority
-          and other < at
-          and parts[other] is not none {
+    and every other in 0..at {
+      if segments[other].keep_priority == segments[at].keep_priority and parts[other] is not none {
         rival[other] is not none
-      } else {
-        true
       }
     }
 }
 
-// The cost of showing in full every segment whose priority is at least `lowest`.
-pub spec fn full_cost(segments: [Forms], lowest: Int, gap: Int) -> Int {
-  segments.sum(segment => if segment.priority >= lowest { segment.full.width + gap } else { 0 })
+// Whether the line `rival` has only forms that the caller offered, and shows the segments whose
+// priority is above `level` in full, and the others whose keep priority is above it in any form.
+pub spec fn shows_all_above(rival: [Phrase?], level: Int, segments: [Forms]) -> Bool {
+  rival.size == segments.size and every at, segment in segments {
+    (if rival[at] is some(form) { segment.offers(form) })
+      and (if segment.priority > level { identical(rival[at], some(segment.full)) })
+      and (if segment.keep_priority > level { rival[at] is not none })
+  }
 }

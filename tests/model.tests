@@ -15,6 +15,7 @@ table Glyph | text: Str  | width: Int {
 
 type Glyphs = List<Glyph>
 type Rank = Int where 0 <= it <= 2  // With only three, ties are common.
+type KeepRank = Int where -1 <= it <= 4
 type Minimum = Int where -1 <= it <= 4
 type Word = List<Glyph> where it.size <= 16
 type Mark = List<Glyph> where it.size <= 3
@@ -24,7 +25,14 @@ type Mark = List<Glyph> where it.size <= 3
 type Dots = Int where 0 <= it <= 12 or (1 << 40) <= it <= (1 << 40) + 12
 type Font = [Dots; 7]
 
-data Item { text: Glyphs, priority: Rank, shorter: List<Glyphs>, cut: Place?, minimum: Minimum = 1 }
+data Item {
+  text: Glyphs,
+  priority: Rank,
+  keep_priority: KeepRank? = none,
+  shorter: List<Glyphs>,
+  cut: Place?,
+  minimum: Minimum = 1,
+}
 
 // With no font, the line is for a terminal.
 data Line { items: List<Item>, separator: Mark, ellipsis: Mark, font: Font? = none }
@@ -45,6 +53,7 @@ fn Line.fitted(self, width: Int) -> Text {
   segments = @items.map(item => Segment {
     text: text_of(item.text),
     priority: item.priority,
+    keep_priority: item.keep_priority,
     shorter: item.shorter.map(text_of),
     cut: item.cut,
     minimum: item.minimum,
@@ -122,28 +131,43 @@ fn Line.narrowest(self, item: Item) -> Glyphs {
   form
 }
 
-// Starts from the whole line, and takes from one priority after another until it fits.
-fn Line.modeled(self, width: Int) -> Glyphs {
-  var parts = @in_full()
-  for priority in 0..=2 {
-    if @spare(parts, width) >= 0 { break }
-    for at, item in @items {
-      if item.priority == priority { parts[at] = none }
-    }
+fn Item.keep(self) -> Int {
+  if @keep_priority is some(keep) and keep > @priority { keep } else { @priority }
+}
 
-    if @spare(parts, width) >= 0 { @refill(edit parts, priority, width) }
+// The items that have to be on the line at this level.
+fn Line.above(self, level: Int) -> List<Glyphs?> {
+  @items.map(item => if item.priority > level {
+    some(item.text)
+  } else if item.keep() > level {
+    some(@narrowest(item))
+  } else {
+    none
+  })
+}
+
+// Tries each level in turn, from one that's below every priority to one that has nothing above it.
+fn Line.modeled(self, width: Int) -> Glyphs {
+  if width < 0 { return [] }
+  var level = -1
+  while @spare(@above(level), width) < 0 { level += 1 }
+
+  var parts = @above(level)
+  for at, item in @items {
+    if item.keep() != level { continue }
+    parts[at] = @narrowest(item)
+    if @spare(parts, width) < 0 { parts[at] = none }
   }
 
+  for priority in reverse 0..level + 1 { @share(edit parts, priority, width) }
   @joined(parts)
 }
 
-// Puts back as much as fits of the items that have this priority.
-fn Line.refill(self, edit parts: List<Glyphs?>, priority: Int, width: Int) {
+// Shares the room among the survivors that have this priority, which are at their narrowest.
+fn Line.share(self, edit parts: List<Glyphs?>, priority: Int, width: Int) {
   var kept = List<Int>()
   for at, item in @items {
-    if item.priority != priority { continue }
-    parts[at] = @narrowest(item)
-    if @spare(parts, width) >= 0 { kept.push(at) } else { parts[at] = none }
+    if item.priority == priority and parts[at] is not none { kept.push(at) }
   }
 
   by_need = kept.sorted_by(at => @width_of(@items[at].text) - @width_of(@narrowest(@items[at])))
@@ -163,7 +187,11 @@ fn Line.width_for(self, pick: u64) -> Int { Int(pick % u64(@full_width() + 3)) -
 
 // The same line on a terminal and in the font, each with and without its optional settings.
 fn Line.variants(self, font: Font) -> List<Line> {
-  plain = Line { ..self, items: @items.map(item => Item { ..item, minimum: 1 }) }
+  plain = Line {
+    ..self,
+    items: @items.map(item => Item { ..item, keep_priority: none, minimum: 1 }),
+  }
+
   [self, plain].flat_map(line => [Line { ..line, font: none }, Line { ..line, font }])
 }
 
@@ -226,17 +254,16 @@ test "a line that fits exactly is unchanged" (drawn: Line, font: Font) {
   }
 }
 
-test "every small line of three segments is fitted as the model fits it" {
-  kinds: List<Item> = [
-    Item { text: [:a, :b, :a], priority: 0, shorter: [], cut: none },
-    Item { text: [:b, :wide, :a, :b], priority: 0, shorter: [[:b, :a], [:dot]], cut: none },
-    Item { text: [:wide, :accented, :b, :flag], priority: 0, shorter: [], cut: :middle },
-    Item { text: [:a, :a, :b, :b, :a], priority: 0, shorter: [[:b, :wide]], cut: :start },
-    Item { text: [:invisible, :a, :wide, :b], priority: 0, shorter: [], cut: :end },
-  ]
+const kinds: List<Item> = [
+  Item { text: [:a, :b, :a], priority: 0, shorter: [], cut: none },
+  Item { text: [:b, :wide, :a, :b], priority: 0, shorter: [[:b, :a], [:dot]], cut: none },
+  Item { text: [:wide, :accented, :b, :flag], priority: 0, shorter: [], cut: :middle },
+  Item { text: [:a, :a, :b, :b, :a], priority: 0, shorter: [[:b, :wide]], cut: :start },
+  Item { text: [:invisible, :a, :wide, :b], priority: 0, shorter: [], cut: :end },
+]
 
-  font: Font? = each(none, some([3, 2, 1, 4, 7, 5, 0]))
-  items = kinds + kinds.map(kind => Item { ..kind, priority: 1 })
+// Fits every line of three of these items, at every width.
+fn expect_all_threes(items: [Item], font: Font?) {
   for first in items {
     for second in items {
       for third in items {
@@ -247,4 +274,19 @@ test "every small line of three segments is fitted as the model fits it" {
       }
     }
   }
+}
+
+test "every small line of three segments is fitted as the model fits it" {
+  font: Font? = each(none, some([3, 2, 1, 4, 7, 5, 0]))
+  expect_all_threes(kinds + kinds.map(kind => Item { ..kind, priority: 1 }), font)
+}
+
+test "every order of three priorities and keep priorities is fitted as the model fits it" {
+  kind = each(kinds[1], kinds[2], Item { ..kinds[3], minimum: 2 })
+  var items = List<Item>()
+  for priority in 0..=2 {
+    for keep_priority in priority..=4 { items.push(Item { ..kind, priority, keep_priority }) }
+  }
+
+  expect_all_threes(items, none)
 }
