@@ -98,8 +98,19 @@ fn deepest_cut(phrase: Phrase, place: Place, minimum: Minimum) -> Cut? {
 
 // Returns where the first `minimum` characters with some width end, or none if there are fewer.
 fn shortest_head(characters: [Character], minimum: Minimum) -> Int? {
+  claim if result is some(head) {
+    0 < head <= characters.size and visible(characters[..head]) >= minimum
+  }
+
+  claim every other in 0..=characters.size {
+    if visible(characters[..other]) >= minimum { result is some(head) and head <= other }
+  }
+
   var seen = 0
   for at, character in characters {
+    invariant seen == visible(characters[..at]) and seen < minimum
+    invariant every earlier in 0..=at { visible(characters[..earlier]) < minimum }
+
     if character.width > 0 { seen += 1 }
     if seen == minimum { return at + 1 }
   }
@@ -109,8 +120,19 @@ fn shortest_head(characters: [Character], minimum: Minimum) -> Int? {
 
 // Returns where the last `minimum` characters with some width start, or none if there are fewer.
 fn shortest_tail(characters: [Character], minimum: Minimum) -> Int? {
+  claim if result is some(tail) {
+    0 <= tail < characters.size and visible(characters[tail..]) >= minimum
+  }
+
+  claim every other in 0..=characters.size {
+    if visible(characters[other..]) >= minimum { result is some(tail) and other <= tail }
+  }
+
   var seen = 0
   for at, character in reverse characters {
+    invariant seen == visible(characters[at..]) and seen < minimum
+    invariant every later in at..=characters.size { visible(characters[later..]) < minimum }
+
     if character.width > 0 { seen += 1 }
     if seen == minimum { return at }
   }

@@ -51,21 +51,51 @@ fn arrange(segments: [Forms], width: Int, gap: TextWidth) -> List<Phrase?> {
 
   // These all get their narrowest form before any gets more, so they shrink before one is dropped.
   for at, segment in segments {
-    if segment.keep_priority == level { layout.admit(at, segment.narrowest()) }
+    invariant layout.gap == gap and layout.budget == budget
+    invariant are_allowed(layout.parts, segments)
+    invariant rules.shows_all_above(layout.parts, level, segments)
+    invariant are_narrowest(layout.parts, segments, level)
+    invariant every i, each in segments {
+      if each.keep_priority < level or (each.keep_priority == level and i >= at) {
+        layout.parts[i] is none
+      }
+    }
+
+    invariant every i in 0..at {
+      if segments[i].keep_priority == level and layout.parts[i] is none {
+        rules.has_no_room(i, layout.parts, segments, width, gap)
+      }
+    }
+
+    if segment.keep_priority != level { continue }
+    form = segment.narrowest()
+    proof no_room_if_narrowest_is_too_wide(at, form, layout.parts, segments, width, gap)
+    layout.admit(at, form)
   }
 
   layout.share_by_priority(segments, level)
+
+  // The loop showed why a segment at the level was dropped. This is why those below it were.
+  prove every at, segment in segments {
+    if segment.keep_priority < level { rules.has_no_room(at, layout.parts, segments, width, gap) }
+  } by {
+    // Saving one would need all that a lower level reserves, and that doesn't fit.
+    no_room_below(level, at, layout.parts, segments, width, gap)
+  }
+
   layout.parts
 }
 
 // Returns what a segment is sure to show at this level, or none if it may be dropped.
 fn reserved_form(segment: Forms, level: Int) -> Phrase? {
+  claim is_reserved(result, segment, level)
+
   if segment.priority > level { return segment.full }
   if segment.keep_priority > level { return segment.narrowest() }
   none
 }
 
-// A line's width, which is an Int, plus one gap.
+// The width of a line or of one text, plus one gap.
 type Budget = Width where 0 <= it <= 1 << 113
 
 // A segment that's on the line in its narrowest form, and the room that it needs to be in full.
@@ -94,9 +124,23 @@ fn Layout.admit(edit self, at: Int, take form: Phrase) {
 // Offers the spare room to the survivors that have shrunk, one priority at a time from the highest.
 fn Layout.share_by_priority(edit self, segments: [Forms], level: Int) {
   from segments
+  proved require are_allowed(@parts, segments)
+
+  claim are_allowed(@parts, segments)
+  claim @gap == old @gap and @budget == old @budget
+  claim every at in 0..@parts.size { (@parts[at] is none) == (old @parts[at] is none) }
+  claim every at, segment in segments {
+    if segment.priority > level { identical(@parts[at], old @parts[at]) }
+  }
 
   var sharers = List<Sharer>()
   for at, segment in segments {
+    invariant every sharer in sharers {
+      0 <= sharer.at < segments.size
+        and segments[sharer.at].priority <= level
+        and @parts[sharer.at] is not none
+    }
+
     if segment.priority <= level and @parts[at] is some(form) {
       sharers.push(Sharer { at, priority: segment.priority, need: segment.full.width - form.width })
     }
@@ -104,6 +148,13 @@ fn Layout.share_by_priority(edit self, segments: [Forms], level: Int) {
 
   sharers.sort_by(sharer => sharer.priority)
   for equals in reverse sharers.chunks_by(sharer => sharer.priority) {
+    invariant are_allowed(@parts, segments)
+    invariant @gap == old @gap and @budget == old @budget
+    invariant every at in 0..@parts.size { (@parts[at] is none) == (old @parts[at] is none) }
+    invariant every at, segment in segments {
+      if segment.priority > level { identical(@parts[at], old @parts[at]) }
+    }
+
     @share_spare(segments, equals)
   }
 }
@@ -148,25 +199,51 @@ fn Layout.widen(edit self, at: Int, segment: Forms, extra: Width) {
 
 // Returns the lowest level at which the reserved forms fit, or none if everything fits in full.
 fn find_level(segments: [Forms], budget: Budget, gap: TextWidth) -> Int? {
-  ranked = charges_for(segments, gap).sorted_by(charge => charge.rank)
+  claim if result is some(level) {
+    has_room_at(level, segments, budget, gap) and has_no_room_at(level - 1, segments, budget, gap)
+  }
+
+  claim (result is none) == (segments.sum(segment => segment.full.width + gap) <= budget)
+
+  var ranked = charges_for(segments, gap)
+  spec charges = ranked
+  ranked.sort_by(charge => charge.rank)
+  prove every charge in ranked { charge.cost >= 0 }
+  prove ranked.sum(charge => charge.cost) == charges.sum(charge => charge.cost)
   var total: Width = 0
-  for charge in reverse ranked {
+  for at, charge in reverse ranked {
+    invariant total == ranked[at..].sum(each => each.cost) and total <= budget
+
     total += charge.cost
-    if total > budget { return charge.rank }
+    if total > budget {
+      prove charged_above(charges, charge.rank) == charged_above(ranked, charge.rank)
+      prove charged_above(charges, charge.rank - 1) == charged_above(ranked, charge.rank - 1)
+      proof splits_at(ranked, at)
+      prove are_charged(charges, segments, segments.size, charge.rank, gap)
+      prove are_charged(charges, segments, segments.size, charge.rank - 1, gap)
+      return charge.rank
+    }
   }
 
   none
 }
 
 // Room that's reserved at every level below `rank`.
-type Charge { rank: Int, cost: Width }
+type Charge { rank: Int, cost: Budget }
 
 // A segment is charged for its narrowest form at its keep priority, and for the rest of its text at
 // its priority. If those are equal, one charge covers both, which saves finding the narrowest form.
 fn charges_for(segments: [Forms], gap: TextWidth) -> List<Charge> {
+  claim result.sum(charge => charge.cost) == segments.sum(segment => segment.full.width + gap)
+  claim every level: i128 { are_charged(result, segments, segments.size, level, gap) }
+
   var charges = List<Charge>()
   charges.reserve(segments.size)
-  for segment in segments {
+  for at, segment in segments {
+    invariant charges.sum(charge => charge.cost)
+      == segments[..at].sum(each => each.full.width + gap)
+    invariant every level: i128 { are_charged(charges, segments, at, level, gap) }
+
     if segment.keep_priority == segment.priority {
       charges.push(Charge { rank: segment.priority, cost: segment.full.width + gap })
     } else {
