@@ -17,13 +17,13 @@ pub fn Forms.narrowest(self) -> Phrase {
   claim @allows(result) and @is_narrowest(result)
 
   wordings = @wordings()
-  var best: Phrase = wordings[0]
+  var best: Phrase = wordings[0].phrase
   place = @cut else return best
   for at, wording in wordings {
-    invariant @allows(best) and best.width <= wordings[0].width
-    invariant every earlier in 0..at { @cuts_are_wider(wordings[earlier], best.width - 1) }
+    invariant @allows(best) and best.width <= wordings[0].phrase.width
+    invariant every earlier in 0..at { @cuts_are_wider(wordings[earlier].phrase, best.width - 1) }
 
-    cut = cuts.narrowest(wording, place, @minimum, @ellipsis) else continue
+    cut = cuts.narrowest(wording.phrase, place, @minimum, @ellipsis) else continue
     if cut.width < best.width { best = cut }
   }
 
@@ -38,6 +38,9 @@ pub fn Forms.best_within(self, room: Width) -> Phrase? {
     if @offers(other) and other.width <= room { result is not none }
   }
 
+  // If it's a cut, it's of the first wording that can be cut to fit in `room`.
+  claim if result is some(form) { @is_wording(form) or @is_first_cut(form, room) }
+
   if @full.width <= room { return @full }
   fitting = @shorter.filter(wording => wording.width <= room)
   if fitting.max_by(wording => wording.width) is some(widest) { return widest }
@@ -45,36 +48,75 @@ pub fn Forms.best_within(self, room: Width) -> Phrase? {
   place = try @cut
   wordings = @wordings()
   for at, wording in wordings {
-    invariant every earlier in 0..at { @cuts_are_wider(wordings[earlier], room) }
+    invariant every earlier in 0..at { @cuts_are_wider(wordings[earlier].phrase, room) }
 
-    if cuts.widest_within(wording, place, @minimum, @ellipsis, room) is some(cut) { return cut }
+    if cuts.widest_within(wording.phrase, place, @minimum, @ellipsis, room) is some(cut) {
+      return cut
+    }
   }
 
   none
 }
 
-// Returns the text and the wordings that are narrower than it, starting with the narrowest.
-fn Forms.wordings(self) -> List<read Phrase> {
-  claim result.size > 0 and every wording in result { @is_wording(wording) }
+// Returns the text and the wordings that are narrower than it, starting with the narrowest. Those
+// that are equally wide stay in the caller's order.
+fn Forms.wordings(self) -> List<Wording> {
+  claim result.size > 0 and every wording in result { @is_wording(wording.phrase) }
   claim every wording: Phrase {
     if @is_wording(wording) {
-      any each in result { identical(each, wording) }
+      any each in result { identical(each.phrase, wording) }
     }
   }
 
   claim every at in 0..result.size {
-    every earlier in 0..at { result[earlier].width <= result[at].width }
+    every earlier in 0..at { result[earlier].phrase.width <= result[at].phrase.width }
   }
 
-  var wordings = List<read Phrase>()
-  for wording in @shorter {
-    if wording.width < @full.width { wordings.push(wording) }
+  claim every at in 0..result.size {
+    every other: Phrase {
+      if @is_wording(other) and @precedes(other, result[at].phrase) {
+        any earlier in 0..at { identical(result[earlier].phrase, other) }
+      }
+    }
   }
 
-  wordings.push(@full)
-  wordings.sort_by(wording => wording.width)
+  var wordings = List<Wording>()
+  for position, phrase in @shorter {
+    invariant every each in wordings {
+      0 <= each.position < position
+        and identical(each.phrase, @shorter[each.position])
+        and each.phrase.width < @full.width
+    }
+
+    invariant every at in 0..position {
+      if @shorter[at].width < @full.width {
+        any each in wordings { each.position == at }
+      }
+    }
+
+    if phrase.width < @full.width { wordings.push(Wording { phrase, position }) }
+  }
+
+  wordings.push(Wording { phrase: @full, position: @shorter.size })
+  wordings.sort_by(wording => (wording.phrase.width, wording.position))
+  prove every each in wordings {
+    (each.position == @shorter.size and identical(each.phrase, @full))
+      or (0 <= each.position < @shorter.size
+        and identical(each.phrase, @shorter[each.position])
+        and each.phrase.width < @full.width)
+  }
+
+  prove every at in 0..@shorter.size {
+    if @shorter[at].width < @full.width {
+      any each in wordings { each.position == at }
+    }
+  }
+
   wordings
 }
+
+// A wording, and where the caller listed it.
+type Wording { phrase: read Phrase, position: Int }
 
 // Whether the caller offered `form`: the text or a narrower wording, either whole or with an
 // ellipsis in the place that the caller allowed, and no less than its minimum. This says nothing
@@ -93,21 +135,32 @@ spec fn Forms.is_wording(self, form: Phrase) -> Bool {
 }
 
 // Whether the segment may be shown as `form`. It has to be offered, and a wording may only be cut
-// if no narrower wording could be cut to that width.
+// if it's the first that can be cut to that width.
 pub spec fn Forms.allows(self, form: Phrase) -> Bool {
   claim if result {
     every character in form.characters { @has_character(character) }
   }
 
-  @is_wording(form)
-    or (@cut is some(place) and any wording: Phrase {
-      @is_wording(wording)
-        and cuts.is_cut(form, wording, place, @minimum, @ellipsis)
-        and every narrower: Phrase {
-          if @is_wording(narrower) and narrower.width < wording.width {
-            @cuts_are_wider(narrower, form.width)
-          }
-        }
+  @is_wording(form) or @is_first_cut(form, form.width)
+}
+
+// Whether `form` is a cut of a wording, and none that precedes that one can be cut to fit `room`.
+spec fn Forms.is_first_cut(self, form: Phrase, room: Int) -> Bool {
+  @cut is some(place) and any wording: Phrase {
+    @is_wording(wording)
+      and cuts.is_cut(form, wording, place, @minimum, @ellipsis)
+      and every other: Phrase {
+        if @is_wording(other) and @precedes(other, wording) { @cuts_are_wider(other, room) }
+      }
+  }
+}
+
+// Whether `first` is narrower than `second`, or is as wide and the caller listed it earlier.
+spec fn Forms.precedes(self, first: Phrase, second: Phrase) -> Bool {
+  first.width < second.width
+    or (first.width == second.width and any at in 0..@shorter.size {
+      identical(@shorter[at], first)
+        and every earlier in 0..=at { not identical(@shorter[earlier], second) }
     })
 }
 
