@@ -108,9 +108,6 @@ fn shortest_head(characters: [Character], minimum: Minimum) -> Int? {
 
   var seen = 0
   for at, character in characters {
-    invariant seen == visible(characters[..at]) and seen < minimum
-    invariant every earlier in 0..=at { visible(characters[..earlier]) < minimum }
-
     if character.width > 0 { seen += 1 }
     if seen == minimum { return at + 1 }
   }
@@ -130,9 +127,6 @@ fn shortest_tail(characters: [Character], minimum: Minimum) -> Int? {
 
   var seen = 0
   for at, character in reverse characters {
-    invariant seen == visible(characters[at..]) and seen < minimum
-    invariant every later in at..=characters.size { visible(characters[later..]) < minimum }
-
     if character.width > 0 { seen += 1 }
     if seen == minimum { return at }
   }

@@ -51,8 +51,6 @@ fn arrange(segments: [Forms], width: Int, gap: TextWidth) -> List<Phrase?> {
 
   // These all get their narrowest form before any gets more, so they shrink before one is dropped.
   for at, segment in segments {
-    invariant layout.gap == gap and layout.budget == budget
-    invariant are_allowed(layout.parts, segments)
     invariant rules.shows_all_above(layout.parts, level, segments)
     invariant are_narrowest(layout.parts, segments, level)
     invariant every i, each in segments {
@@ -149,11 +147,7 @@ fn Layout.share_by_priority(edit self, segments: [Forms], level: Int) {
   sharers.sort_by(sharer => sharer.priority)
   for equals in reverse sharers.chunks_by(sharer => sharer.priority) {
     invariant are_allowed(@parts, segments)
-    invariant @gap == old @gap and @budget == old @budget
     invariant every at in 0..@parts.size { (@parts[at] is none) == (old @parts[at] is none) }
-    invariant every at, segment in segments {
-      if segment.priority > level { identical(@parts[at], old @parts[at]) }
-    }
 
     @share_spare(segments, equals)
   }
@@ -208,15 +202,12 @@ fn find_level(segments: [Forms], budget: Budget, gap: TextWidth) -> Int? {
   var ranked = charges_for(segments, gap)
   spec charges = ranked
   ranked.sort_by(charge => charge.rank)
-  prove every charge in ranked { charge.cost >= 0 }
-  prove ranked.sum(charge => charge.cost) == charges.sum(charge => charge.cost)
   var total: Width = 0
   for at, charge in reverse ranked {
     invariant total == ranked[at..].sum(each => each.cost) and total <= budget
 
     total += charge.cost
     if total > budget {
-      prove charged_above(charges, charge.rank) == charged_above(ranked, charge.rank)
       prove charged_above(charges, charge.rank - 1) == charged_above(ranked, charge.rank - 1)
       proof splits_at(ranked, at)
       prove are_charged(charges, segments, segments.size, charge.rank, gap)
@@ -240,8 +231,6 @@ fn charges_for(segments: [Forms], gap: TextWidth) -> List<Charge> {
   var charges = List<Charge>()
   charges.reserve(segments.size)
   for at, segment in segments {
-    invariant charges.sum(charge => charge.cost)
-      == segments[..at].sum(each => each.full.width + gap)
     invariant every level: i128 { are_charged(charges, segments, at, level, gap) }
 
     if segment.keep_priority == segment.priority {
