@@ -14,8 +14,15 @@ fn fit_columns(segments: [Segment], columns: Int) -> Text {
 fn status_bar(columns: Int) -> Text {
   segments = [
     Segment { text: "INSERT", priority: 3, shorter: ["I"] },
-    Segment { text: "~/projects/café/src/menu.stet", priority: 2, cut: :start },
-    Segment { text: "feature/autumn-menu", priority: 2, cut: :middle },
+    // The path is the first to shrink and the last to go, and always shows as much as "menu.stet".
+    Segment {
+      text: "~/projects/café/src/menu.stet",
+      priority: 0,
+      keep_priority: 4,
+      cut: :start,
+      minimum: 9,
+    },
+    Segment { text: "feature/autumn-menu", priority: 2, cut: :middle, minimum: 3 },
     Segment { text: "UTF-8", priority: 1 },
     Segment { text: "line 12, column 4", priority: 3, shorter: ["12:4"] },
   ]
@@ -41,7 +48,7 @@ table dots_wide(character: Str) -> Size {
 }
 
 fn main() {
-  for columns in [90, 80, 60, 45, 28, 12, 3] {
+  for columns in [90, 80, 60, 45, 28, 14, 12, 3] {
     Console.print("{"{columns}".pad_start(3)} columns  {status_bar(columns)}")
   }
 
