@@ -15,11 +15,18 @@ fn characters(text: Str) -> List<Str> { unicode.graphemes(text).list() }
 fn main() {
   segments = [
     Segment { text: "INSERT", priority: 3, shorter: ["I"] },
-    Segment { text: "~/projects/café/menu.stet", priority: 2, cut: :start },
-    Segment { text: "UTF-8", priority: 1 },
+    // The path is the first to shrink and the last to go, and keeps at least 9 characters.
+    Segment {
+      text: "~/projects/café/menu.stet",
+      priority: 1,
+      keep_priority: 4,
+      cut: :start,
+      minimum: 9,
+    },
+    Segment { text: "UTF-8", priority: 2 },
   ]
 
-  for width in [42, 24, 5] {
+  for width in [42, 27, 24, 14, 10] {
     Console.print(fit(segments, width, characters, unicode.display_width, separator: " | "))
   }
 }
@@ -27,8 +34,10 @@ fn main() {
 
 ```text
 INSERT | ~/projects/café/menu.stet | UTF-8
+INSERT | …menu.stet | UTF-8
 INSERT | …café/menu.stet
-I
+I | …menu.stet
+…menu.stet
 ```
 
 demo/main.stet has a fuller status bar, and a label in a printer's proportional font.
@@ -45,22 +54,34 @@ demo/main.stet has a fuller status bar, and a label in a printer's proportional 
 | A `Segment`'s field | Default | Meaning |
 |-|-|-|
 | `text` | | What to show when there's room. |
-| `priority` | `0` | Any Int. A higher number is more important. |
+| `priority` | `0` | When it shrinks. Any Int, and a higher number shrinks later. |
+| `keep_priority` | `none` | When it's dropped. Any Int. If it's missing or below `priority`, it equals `priority`. |
 | `shorter` | `[]` | Other wordings, in any order. |
 | `cut` | `none` | The part that an ellipsis may replace: `:start`, `:middle` or `:end`. |
+| `minimum` | `1` | How many characters a cut has to keep, on each side if it's in the middle. Less than 1 counts as 1. |
 
 ## What gives way
 
-1. **The lowest priority goes first.** Its segments shrink, and are all dropped before a higher
-   priority loses anything. They don't come back if that leaves room, so the line may be short, or
-   empty.
-2. **A segment shrinks** to its widest wording that fits. If none fits and it has a `cut`, the
-   narrowest wording that can be cut to fit is cut, and the text counts as a wording. A cut keeps at
-   least one character that has some width, and a cut in the middle keeps one on each side.
-3. **Equal priorities all shrink before one is dropped.** From left to right, each stays if its
-   narrowest form still fits. Those that stay are offered even shares of the remaining room, starting
-   with the one that needs least, and what one can't use is shared by those still waiting. What's left
-   at the end goes to the leftmost that can use it, so equals can end up uneven.
+With no keep priorities, the lowest priority goes first. Its segments shrink, and are all dropped
+before a higher priority loses anything. A higher keep priority holds a segment on the line, in its
+narrowest form if need be, while the priorities in between give way. In full:
+
+1. **A line that's too long has a level.** That's the lowest number at which these fit together, with
+   their separators: the segments whose priority is above it, in full, and the others whose keep
+   priority is above it, in their narrowest forms. All of those are on the line.
+2. **Those whose keep priority equals the level are tried from left to right.** Each stays if its
+   narrowest form still fits. Those whose keep priority is below the level are dropped. They don't
+   come back if that leaves room, so the line may be short, or empty.
+3. **The room that's left goes to the survivors, from the highest priority down,** whatever their keep
+   priorities. Equals are offered even shares, starting with the one that needs least, and what one
+   can't use is shared by those still waiting. What's left then goes to the leftmost that can use it,
+   so equals can end up uneven. What none of them can use passes to the next priority.
+
+**A segment shrinks** to its widest wording that fits. If none fits and it has a `cut`, the narrowest
+wording that can be cut to fit is cut, and the text counts as a wording. A cut keeps at least
+`minimum` characters that have some width, not counting the ellipsis, and a cut in the middle keeps
+that many on each side. A wording that's too short for that is never cut, but may still be shown
+whole. A segment's narrowest form is the narrowest that all this allows.
 
 ## What's proved, and what's tested
 
@@ -71,13 +92,21 @@ Proved of the text that `fit` returns, taking your `split` and `measure` to be r
 - A line that already fits is exactly its segments' texts, joined by the separator.
 - The surviving segments keep their order, with one separator between each pair.
 - Each is its text or a wording that's narrower than that, either whole or with an ellipsis in the
-  place that you allowed. Each side that a cut keeps has a character with some width.
-- A wording is only cut if no narrower wording could be cut to the same width or less.
-- A segment loses nothing while a less important one is on the line, or if there's room for all the
-  segments that are at least as important.
+  place that you allowed. Each side that a cut keeps has at least your minimum of characters with
+  some width, and at least one.
+- A wording is only cut if no narrower wording, and no equally wide one that you listed before it,
+  could be cut to the same width or less.
+- A segment loses nothing while one whose keep priority is below its priority is on the line. Nor is
+  it dropped while one with a lower keep priority is on the line.
+- A segment loses nothing if there's room for all the segments of at least its priority in full,
+  beside the narrowest forms of the others whose keep priority is at least that high.
 - A segment is only dropped if neither its text nor a narrower wording, whole or in any such cut,
-  fits beside the more important segments in full and the earlier survivors of its own priority,
-  however far those survivors shrink.
+  fits beside these: the segments whose priority is above its keep priority, in full; and, however
+  far they shrink, the others with a higher keep priority and the earlier survivors with the same one.
+
+It's also proved that when a segment is offered room and has to be cut, the wording that's cut is the
+first that can be cut to fit that room, going from the narrowest up, and in your order where they're
+equally wide. How much room it's offered is only tested.
 
 `fit` is also proved to return, for any segments and any width, as long as memory lasts and your two
 functions return. It has one panic of its own, which is proved to happen only if `split`'s characters
@@ -97,9 +126,10 @@ Only tested, by examples and against a plain model, on generated lines for a ter
 proportional fonts:
 - that a segment which has to shrink uses the room that it's given: the widest wording that fits, or as
   much of a cut as fits. The proofs would let it show any allowed form that fits.
-- how a cut in the middle divides its room, and how equal priorities share theirs
-- which of two equally wide wordings is used
+- that the room that's left goes to the higher priority first, and how equal priorities share theirs
+- how a cut in the middle divides its room
+- which of two equally wide wordings is shown whole
 
 That the time doesn't grow with the square of the input is only tested, on one very long text and on
-very many segments. It does grow with the ellipsis's length times the number of wordings that may
-be cut.
+very many segments, even if all their priorities and keep priorities differ. It does grow with the
+ellipsis's length times the number of wordings that may be cut.
