@@ -88,6 +88,10 @@ fn Forms.wordings(self) -> List<Wording> {
         and each.phrase.width < @full.width
     }
 
+    invariant every at in 0..wordings.size {
+      every earlier in 0..at { wordings[earlier].position < wordings[at].position }
+    }
+
     invariant every at in 0..position {
       if @shorter[at].width < @full.width {
         any each in wordings { each.position == at }
@@ -98,7 +102,20 @@ fn Forms.wordings(self) -> List<Wording> {
   }
 
   wordings.push(Wording { phrase: @full, position: @shorter.size })
-  wordings.sort_by(wording => (wording.phrase.width, wording.position))
+  spec listed = wordings
+  prove every at in 0..listed.size {
+    every earlier in 0..at { listed[earlier].position < listed[at].position }
+  }
+
+  wordings.sort_by(wording => wording.phrase.width)
+  prove every at in 0..wordings.size {
+    every earlier in 0..at {
+      if wordings[earlier].phrase.width == wordings[at].phrase.width {
+        wordings[earlier].position < wordings[at].position
+      }
+    }
+  }
+
   prove every each in wordings {
     (each.position == @shorter.size and identical(each.phrase, @full))
       or (0 <= each.position < @shorter.size
@@ -119,7 +136,7 @@ fn Forms.wordings(self) -> List<Wording> {
 type Wording { phrase: read Phrase, position: Int }
 
 // Whether the caller offered `form`: the text or a narrower wording, either whole or with an
-// ellipsis in the place that the caller allowed, and no less than its minimum. This says nothing
+// ellipsis in the place that the caller allowed, keeping at least the minimum. This says nothing
 // about which of them is chosen.
 pub spec fn Forms.offers(self, form: Phrase) -> Bool {
   @is_wording(form)
