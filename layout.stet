@@ -199,19 +199,14 @@ fn find_level(segments: [Forms], budget: Budget, gap: TextWidth) -> Int? {
 
   claim (result is none) == (segments.sum(segment => segment.full.width + gap) <= budget)
 
-  var ranked = charges_for(segments, gap)
-  spec charges = ranked
-  ranked.sort_by(charge => charge.rank)
+  ranked = charges_for(segments, gap).sorted_by(charge => charge.rank)
   var total: Width = 0
   for at, charge in reverse ranked {
     invariant total == ranked[at..].sum(each => each.cost) and total <= budget
 
     total += charge.cost
     if total > budget {
-      prove charged_above(charges, charge.rank - 1) == charged_above(ranked, charge.rank - 1)
       proof splits_at(ranked, at)
-      prove are_charged(charges, segments, segments.size, charge.rank, gap)
-      prove are_charged(charges, segments, segments.size, charge.rank - 1, gap)
       return charge.rank
     }
   }
