@@ -1,7 +1,9 @@
 # Notes
 
 ## Open questions
-None.
+- Should a segment be dropped when its minimum ends on a space and the next character doesn't fit?
+  It is for now. "Olive Oil" with a minimum of 6 is "Olive O…" at 8 columns and gone at 7, since
+  "Olive …" would break rule 10 and "Olive…" would break rule 9.
 
 ## Rules that must always hold
 1. My line is never wider than the width that I gave, counting separators and ellipses, as long as
@@ -16,9 +18,12 @@ None.
 7. A segment is only dropped if its narrowest form has no room beside these: the segments whose
    priority is above its keep priority, in full; and, in their narrowest forms, the others with a
    higher keep priority and the earlier survivors with the same one. Its narrowest form is the
-   narrowest of its wordings, whole or in a cut that its minimum allows.
+   narrowest of its wordings, whole or in a cut that its minimum and rule 10 allow.
 8. I always get a line, as long as my `split` keeps the text and my `measure` is from 0 to 2^56.
 9. A cut never keeps fewer characters than my minimum.
+10. A cut never leaves one of my text's spaces next to its ellipsis. That goes for a wording too, and
+    for any ellipsis, even an empty one.
+11. A text or wording that's shown whole keeps all of its spaces.
 
 ## Other rules
 - A keep priority that's missing or below the priority equals the priority.
@@ -40,9 +45,14 @@ None.
   "a | ".
 - Of wordings that are equally wide, the first that fits, or can be cut to fit, is used. One that's
   no narrower than the text is never used, even for a cut.
-- A cut in the middle adds each character to the side that's narrower so far, or to the start if
-  they're equal. If that character doesn't fit, the other side gets the room.
-- Spaces beside an ellipsis aren't trimmed.
+- A space is a character from `split` that's U+0020 and nothing else. A tab, a no-break space and a
+  space that carries an accent are ordinary characters. So is one with no width, even after a space.
+- Each side of a cut grows by steps. A step is one character that isn't a space, with any spaces on
+  the way to it, and is taken whole or not at all. A very long run of spaces doesn't make that slow.
+- A cut in the middle gives each step to the side that's narrower so far, or to the start if they're
+  equal. If that step doesn't fit, the other side gets the room.
+- The spaces that a cut keeps count towards its minimum, if they have some width. A side whose minimum
+  ends on a space has to keep the rest of that step too, so a text that's all spaces is never cut.
 - Each text is split by itself, and the finished line isn't measured again. So a segment that begins
   with a bare accent isn't measured as part of the separator before it.
 - Newlines, tabs and escape sequences are left to the caller's `split` and `measure`. With the
