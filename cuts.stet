@@ -1,7 +1,7 @@
 // Replaces the start, the middle or the end of a phrase with an ellipsis.
 part proofs/cuts
 
-import ./phrase { Character, Phrase, Width, total_width }
+import ./phrase { Character, Phrase, TextWidth, Width, total_width }
 
 // The part of a text that an ellipsis replaces.
 pub type Place = start | middle | end
@@ -12,6 +12,10 @@ pub type Minimum = Int where it >= 1
 
 // The characters before `head` and those from `tail` on are kept, and those between are removed.
 type Cut { head: Int, tail: Int }
+
+// A side grows by one character that isn't a space, with any spaces on the way to it. `to` is where
+// that puts the side's edge, and `width` is what it adds.
+type Step { to: Int, width: TextWidth }
 
 // Keeps as little as a cut may, or returns none if the phrase is too short to cut.
 pub fn narrowest(phrase: Phrase, place: Place, minimum: Minimum, ellipsis: Phrase) -> Phrase? {
@@ -28,7 +32,7 @@ pub fn narrowest(phrase: Phrase, place: Place, minimum: Minimum, ellipsis: Phras
 }
 
 // Keeps as much as fits in `room`, or returns none if even the narrowest cut is too wide. A cut in
-// the middle adds each character to the side that's narrower so far.
+// the middle gives each step to the side that's narrower so far.
 pub fn widest_within(
   phrase: Phrase,
   place: Place,
@@ -53,21 +57,27 @@ pub fn widest_within(
   var tail_width = total_width(characters[cut.tail..])
   if head_width + ellipsis.width + tail_width > room { return none }
 
-  while cut.head + 1 < cut.tail {
+  // Each step is found once. One that doesn't fit may be a long run of spaces, and finding it again
+  // whenever the other side grows would be slow.
+  var head_step = step_after(characters, cut.head)
+  var tail_step = step_before(characters, cut.tail)
+  loop {
     invariant can_cut(phrase, place, minimum, cut.head, cut.tail)
     invariant head_width == characters[..cut.head].sum(character => character.width)
     invariant tail_width == characters[cut.tail..].sum(character => character.width)
     invariant head_width + ellipsis.width + tail_width <= room
 
     spare = room - (head_width + ellipsis.width + tail_width)
-    head_can_grow = place != :start and characters[cut.head].width <= spare
-    tail_can_grow = place != :end and characters[cut.tail - 1].width <= spare
+    head_can_grow = place != :start and head_step.to < cut.tail and head_step.width <= spare
+    tail_can_grow = place != :end and cut.head < tail_step.to and tail_step.width <= spare
     if head_can_grow and (head_width <= tail_width or not tail_can_grow) {
-      head_width += characters[cut.head].width
-      cut.head += 1
+      cut.head = head_step.to
+      head_width += head_step.width
+      head_step = step_after(characters, cut.head)
     } else if tail_can_grow {
-      cut.tail -= 1
-      tail_width += characters[cut.tail].width
+      cut.tail = tail_step.to
+      tail_width += tail_step.width
+      tail_step = step_before(characters, cut.tail)
     } else {
       break
     }
@@ -76,7 +86,23 @@ pub fn widest_within(
   cut.apply(phrase, ellipsis)
 }
 
-// Each side that stays keeps just enough to have `minimum` characters with some width.
+// If only spaces are left, the step goes to the phrase's end, so no cut can take it.
+fn step_after(characters: [Character], head: Int) -> Step {
+  last = characters[head..].find_where(character => not is_space(character))
+  to = if last is some(offset) { head + offset + 1 } else { characters.size }
+  Step { to, width: total_width(characters[head..to]) }
+}
+
+// If only spaces are left, the step goes to the phrase's start, so no cut can take it.
+fn step_before(characters: [Character], tail: Int) -> Step {
+  to = characters[..tail].find_last_where(character => not is_space(character)) else 0
+  Step { to, width: total_width(characters[to..tail]) }
+}
+
+fn is_space(character: Character) -> Bool { character.text == " " }
+
+// Each side that stays keeps just enough to have `minimum` characters with some width, and no space
+// beside the ellipsis.
 fn deepest_cut(phrase: Phrase, place: Place, minimum: Minimum) -> Cut? {
   claim if result is some(cut) { can_cut(phrase, place, minimum, cut.head, cut.tail) }
   claim every head in 0..phrase.characters.size {
@@ -96,39 +122,33 @@ fn deepest_cut(phrase: Phrase, place: Place, minimum: Minimum) -> Cut? {
   if cut.head < cut.tail { cut } else { none }
 }
 
-// Returns where the first `minimum` characters with some width end, or none if there are fewer.
+// Returns where the shortest start that a cut may keep ends, or none if there's no such start.
 fn shortest_head(characters: [Character], minimum: Minimum) -> Int? {
-  claim if result is some(head) {
-    0 < head <= characters.size and visible(characters[..head]) >= minimum
-  }
-
+  claim if result is some(head) { can_keep_head(characters, head, minimum) }
   claim every other in 0..=characters.size {
-    if visible(characters[..other]) >= minimum { result is some(head) and head <= other }
+    if can_keep_head(characters, other, minimum) { result is some(head) and head <= other }
   }
 
   var seen = 0
   for at, character in characters {
     if character.width > 0 { seen += 1 }
-    if seen == minimum { return at + 1 }
+    if seen >= minimum and not is_space(character) { return at + 1 }
   }
 
   none
 }
 
-// Returns where the last `minimum` characters with some width start, or none if there are fewer.
+// Returns where the shortest end that a cut may keep starts, or none if there's no such end.
 fn shortest_tail(characters: [Character], minimum: Minimum) -> Int? {
-  claim if result is some(tail) {
-    0 <= tail < characters.size and visible(characters[tail..]) >= minimum
-  }
-
+  claim if result is some(tail) { can_keep_tail(characters, tail, minimum) }
   claim every other in 0..=characters.size {
-    if visible(characters[other..]) >= minimum { result is some(tail) and other <= tail }
+    if can_keep_tail(characters, other, minimum) { result is some(tail) and other <= tail }
   }
 
   var seen = 0
   for at, character in reverse characters {
     if character.width > 0 { seen += 1 }
-    if seen == minimum { return at }
+    if seen >= minimum and not is_space(character) { return at }
   }
 
   none
@@ -157,12 +177,26 @@ pub spec fn is_cut(
 }
 
 // Whether a cut at `place` may remove the characters from `head` up to `tail`. The side that the
-// ellipsis replaces keeps nothing, and any other keeps at least `minimum` that have some width.
+// ellipsis replaces keeps nothing, and any other keeps at least `minimum` that have some width, and
+// has no space beside the ellipsis.
 spec fn can_cut(whole: Phrase, place: Place, minimum: Int, head: Int, tail: Int) -> Bool {
   size = whole.characters.size
   0 <= head < tail <= size
-    and (if place == :start { head == 0 } else { visible(whole.characters[..head]) >= minimum })
-    and (if place == :end { tail == size } else { visible(whole.characters[tail..]) >= minimum })
+    and (if place == :start { head == 0 } else { can_keep_head(whole.characters, head, minimum) })
+    and (if place == :end { tail == size } else { can_keep_tail(whole.characters, tail, minimum) })
+}
+
+// These two don't call `is_space`, so that a slip in it can't change what's claimed.
+spec fn can_keep_head(characters: [Character], head: Int, minimum: Int) -> Bool {
+  0 < head <= characters.size
+    and visible(characters[..head]) >= minimum
+    and characters[head - 1].text != " "
+}
+
+spec fn can_keep_tail(characters: [Character], tail: Int, minimum: Int) -> Bool {
+  0 <= tail < characters.size
+    and visible(characters[tail..]) >= minimum
+    and characters[tail].text != " "
 }
 
 // How many of the characters have some width.

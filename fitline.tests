@@ -171,9 +171,82 @@ test "the ellipsis is measured like any other text, and may be empty" {
   expect line([segment], 3, ellipsis: "") == "abc"
 }
 
-test "spaces beside an ellipsis stay" {
-  expect line([cuttable("ab cd ef", :end)], 4) == "ab …"
-  expect line([cuttable("ab cd ef", :start)], 4) == "… ef"
+test "a cut leaves no space beside its ellipsis" {
+  expect line([cuttable("ab cd ef", :end)], 4) == "ab…"
+  expect line([cuttable("ab cd ef", :start)], 4) == "…ef"
+  expect [8, 7, 6].map(width => line([cuttable("Extra Virgin Olive Oil", :end)], width))
+    == ["Extra V…", "Extra…", "Extra…"]
+  expect [6, 5, 4].map(width => line([cuttable("Extra Virgin Olive Oil", :start)], width))
+    == ["…e Oil", "…Oil", "…Oil"]
+}
+
+test "if a space and the character beyond it don't fit, the other side gets the room" {
+  expect [13, 12, 9].map(width => line([cuttable("Extra Virgin Olive Oil", :middle)], width))
+    == ["Extra V…e Oil", "Extra…ve Oil", "Extra…Oil"]
+}
+
+test "a run of spaces is kept with the character beyond it, or not at all" {
+  expect [10, 9, 7].map(width => line([cuttable("Total   12.50", :end)], width))
+    == ["Total   1…", "Total…", "Total…"]
+  expect line([cuttable("ab    cd", :middle)], each(5, 6, 7)) == "ab…cd"
+}
+
+test "the room that a space would have taken goes to an equal" {
+  segments = ["Olive Oil", "Strawberries"].map(text => Segment { text, priority: 1, cut: :end })
+  expect line(segments, 15) == "Olive… Strawbe…" and line(segments, 14) == "Olive… Strawb…"
+}
+
+test "the room that a space would have taken passes to the next priority" {
+  segments = [
+    Segment { text: "Olive Oil", priority: 2, keep_priority: 3, cut: :end },
+    Segment { text: "Tomatoes", priority: 1, keep_priority: 3, cut: :end },
+  ]
+
+  expect [11, 10, 9].map(width => line(segments, width))
+    == ["Olive O… T…", "Olive… To…", "Olive… T…"]
+}
+
+test "an ellipsis keeps its own spaces" {
+  oil = cuttable("Extra Virgin Olive Oil", :middle)
+  expect line([oil], 14, ellipsis: " … ") == "Extra … ve Oil"
+  expect line([oil], 11, ellipsis: " … ") == "Extra … Oil"
+}
+
+test "no space is left beside an empty ellipsis, or in the cut of a wording" {
+  expect line([cuttable("Olive Oil", :end)], 6, ellipsis: "") == "Olive"
+  expect line([cuttable("Olive Oil", :start)], 4, ellipsis: "") == "Oil"
+  expect line([Segment { text: "Extra Virgin Olive Oil", shorter: ["Olive Oil"], cut: :end }], 7)
+    == "Olive…"
+}
+
+test "a text or wording that's shown whole keeps its spaces" {
+  oil = Segment { text: "Olive Oil ", shorter: ["Oil "], cut: :end }
+  expect line([oil], 10) == "Olive Oil " and line([oil], 4) == "Oil "
+}
+
+test "a cut keeps the spaces at its text's far end, with the character beyond them" {
+  expect shrinking(cuttable("  abc", :end), 5) == ["  abc", "  a…", "", "", ""]
+  expect shrinking(cuttable("abc  ", :start), 5) == ["abc  ", "…c  ", "", "", ""]
+  expect shrinking(cuttable("    ", each(Place.all)), 4) == ["    ", "", "", ""]
+}
+
+test "only U+0020 by itself is a space" {
+  expect line([cuttable("500\u{a0}ml bottle", :end)], 5) == "500\u{a0}…"
+  other = each("\t", "\u{a0}", "\u{3000}", " \u{301}", "\u{200b}")
+  expect fit([cuttable("a {other}bcd", :end)], 4, graphemes, _ => 1) == "a {other}…"
+  expect fit([cuttable("abc{other} d", :start)], 4, graphemes, _ => 1) == "…{other} d"
+}
+
+test "a space counts towards the minimum, but a side can't stop on it" {
+  oil = Segment { text: "Olive Oil", cut: :end, minimum: each(6, 7) }
+  expect line([oil], 8) == "Olive O…" and line([oil], 7) == ""
+  mirrored = Segment { text: "Olive Oil", cut: :start, minimum: each(4, 5) }
+  expect line([mirrored], 6) == "…e Oil" and line([mirrored], 5) == ""
+}
+
+test "a wording whose minimum ends on a space is passed over if the step doesn't fit" {
+  oil = Segment { text: "Olive Oil", shorter: ["O. Oil"], cut: :end, minimum: 3 }
+  expect shrinking(oil, 6) == ["O. Oil", "O. O…", "Oli…", "", "", ""]
 }
 
 test "newlines, tabs and escapes are characters like any other" {
@@ -396,6 +469,25 @@ test "a very long text is cut" {
   text = "e\u{301}".repeat(100_000)
   half = "e\u{301}".repeat(25_000)
   expect line([cuttable(text, :middle)], 50_001) == "{half}…{half}"
+}
+
+test "a very long run of spaces is cut, while the other side grows a letter at a time" {
+  spaces = " ".repeat(300_000)
+  letters = "x".repeat(100_000)
+  expect line([cuttable("a{spaces}{letters}", :middle)], 100_002) == "a…{letters}"
+  expect line([cuttable("{letters}{spaces}a", :middle)], 100_002) == "{letters}…a"
+  expect line([cuttable("a{spaces}bcd", :end)], 300_002) == "a…"
+  expect line([cuttable("bcd{spaces}a", :start)], 300_003) == "…d{spaces}a"
+}
+
+test "a very long run of spaces with no width is cut" {
+  letters = "x".repeat(100_000)
+  segment = cuttable("a{" ".repeat(300_000)}W{letters}", :middle)
+  expect fit([segment], 100_002, graphemes, c => match c {
+    " " => 0
+    "W" => 1 << 40
+    else => 1
+  }) == "a…{letters}"
 }
 
 test "very many segments are fitted, whether their priorities are equal or not" {

@@ -11,6 +11,7 @@ table Glyph | text: Str  | width: Int {
   wide      | "日"       | 2
   flag      | "🇫🇷"       | 2
   invisible | "\u{200b}" | 0
+  space     | " "        | 1
 }
 
 type Glyphs = List<Glyph>
@@ -23,7 +24,7 @@ type Mark = List<Glyph> where it.size <= 3
 // A proportional font gives each glyph a width of its own. Small widths make ties and near misses,
 // and the large ones don't fit in 32 bits.
 type Dots = Int where 0 <= it <= 12 or (1 << 40) <= it <= (1 << 40) + 12
-type Font = [Dots; 7]
+type Font = [Dots; 8]
 
 data Item {
   text: Glyphs,
@@ -90,27 +91,36 @@ fn Line.best(self, item: Item, room: Int) -> Glyphs? {
 
 fn Line.visible(self, glyphs: [Glyph]) -> Int { glyphs.count(glyph => @width_of([glyph]) > 0) }
 
+// How many glyphs a side keeps after one more step, which takes spaces only with the glyph beyond.
+fn stepped(side: [Glyph], kept: Int) -> Int {
+  var count = kept + 1
+  while count < side.size and side[count - 1] == :space { count += 1 }
+  count
+}
+
 fn Line.best_cut(self, text: [Glyph], place: Place, minimum: Int, room: Int) -> Glyphs? {
   var head = 0, tail = 0  // How many glyphs are kept at each end.
   while place != :start and head < text.size and @visible(text.first_items(head)) < minimum {
-    head += 1
+    head = stepped(text, head)
   }
 
   while place != :end and tail < text.size and @visible(text.last_items(tail)) < minimum {
-    tail += 1
+    tail = stepped(text.reversed(), tail)
   }
 
   var best = try @cut_within(text, head, tail, room)
   loop {
-    longer_head = if place == :start { none } else { @cut_within(text, head + 1, tail, room) }
-    longer_tail = if place == :end { none } else { @cut_within(text, head, tail + 1, room) }
+    next_head = stepped(text, head)
+    next_tail = stepped(text.reversed(), tail)
+    longer_head = if place == :start { none } else { @cut_within(text, next_head, tail, room) }
+    longer_tail = if place == :end { none } else { @cut_within(text, head, next_tail, room) }
     is_tails_turn = @width_of(text.last_items(tail)) < @width_of(text.first_items(head))
     if longer_tail is some(longer) and (is_tails_turn or longer_head is none) {
       best = longer
-      tail += 1
+      tail = next_tail
     } else {
       best = longer_head else return best
-      head += 1
+      head = next_head
     }
   }
 }
@@ -235,6 +245,23 @@ test "a lone segment gives way as the model's does, whichever cut it allows" (
   }
 }
 
+// Generated texts seldom have runs of spaces, so this tries every short one.
+test "every short text with spaces is cut as the model cuts it" {
+  cut = each(Place.all)
+  font: Font? = each(none, some([3, 2, 1, 4, 7, 5, 0, 0]))
+  var texts: List<Glyphs> = [[]]
+  for _ in 0..7 {
+    texts = texts.flat_map(text => [Glyph.a, Glyph.wide, Glyph.space].map(glyph => text + [glyph]))
+    for text in texts {
+      for minimum in 1..=2 {
+        item = Item { text, priority: 0, shorter: [], cut, minimum }
+        line = Line { items: [item], separator: [], ellipsis: [:dot], font }
+        line.expect_steps(line.full_width(), 30)
+      }
+    }
+  }
+}
+
 test "the returned text, measured afresh, is whole glyphs and isn't too wide" (
   drawn: Line,
   font: Font,
@@ -277,7 +304,7 @@ fn expect_all_threes(items: [Item], font: Font?) {
 }
 
 test "every small line of three segments is fitted as the model fits it" {
-  font: Font? = each(none, some([3, 2, 1, 4, 7, 5, 0]))
+  font: Font? = each(none, some([3, 2, 1, 4, 7, 5, 0, 2]))
   expect_all_threes(kinds + kinds.map(kind => Item { ..kind, priority: 1 }), font)
 }
 
