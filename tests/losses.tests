@@ -8,6 +8,7 @@ table Letter | text: Str | width: Size {
   thin       | "i"       | 1
   normal     | "a"       | 2
   wide       | "W"       | 5
+  space      | " "       | 1
 }
 
 type Word = List<Letter> where it.size <= 6
@@ -46,6 +47,8 @@ fn Item.forms(self, ellipsis: [Letter]) -> List<List<Letter>> {
       for tail in head + 1..=word.size {
         is_head_right = if place == :start { head == 0 } else { @is_enough(word[..head]) }
         is_tail_right = if place == :end { tail == word.size } else { @is_enough(word[tail..]) }
+        has_stray_space = word[..head].last() == :space or word[tail..].first() == :space
+        if has_stray_space { continue }
         if is_head_right and is_tail_right { forms.push(word[..head] + ellipsis + word[tail..]) }
       }
     }
@@ -60,6 +63,17 @@ test "a lone segment is shown whenever any of its forms fits" (item: Item, ellip
     line = fit([item.segment()], width, characters, measure, "", text_of(ellipsis))
     fitting = forms.filter(form => width_of(form) <= width).map(form => text_of(form))
     expect if fitting.is_empty() { line == "" } else { fitting.has(line) }
+  }
+}
+
+test "no space is beside an ellipsis, and a wording that fits exactly is shown whole" (item: Item) {
+  for width in 0..=width_of(item.text) {
+    line = fit([item.segment()], width, characters, c => if c == "…" { 1 } else { measure(c) })
+    expect not line.contains(" …") and not line.contains("… ")
+    wordings = Item { ..item, cut: none }.forms([])
+    if wordings.first_where(wording => width_of(wording) == width) is some(exact) {
+      expect line == text_of(exact)
+    }
   }
 }
 
