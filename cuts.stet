@@ -66,6 +66,9 @@ pub fn widest_within(
     invariant head_width == characters[..cut.head].sum(character => character.width)
     invariant tail_width == characters[cut.tail..].sum(character => character.width)
     invariant head_width + ellipsis.width + tail_width <= room
+    invariant is_head_step(head_step, characters, cut.head)
+    invariant is_tail_step(tail_step, characters, cut.tail)
+    decreases cut.tail - cut.head
 
     spare = room - (head_width + ellipsis.width + tail_width)
     head_can_grow = place != :start and head_step.to < cut.tail and head_step.width <= spare
@@ -88,6 +91,8 @@ pub fn widest_within(
 
 // If only spaces are left, the step goes to the phrase's end, so no cut can take it.
 fn step_after(characters: [Character], head: Int) -> Step {
+  claim if head < characters.size { is_head_step(result, characters, head) }
+
   last = characters[head..].find_where(character => not is_space(character))
   to = if last is some(offset) { head + offset + 1 } else { characters.size }
   Step { to, width: total_width(characters[head..to]) }
@@ -95,6 +100,8 @@ fn step_after(characters: [Character], head: Int) -> Step {
 
 // If only spaces are left, the step goes to the phrase's start, so no cut can take it.
 fn step_before(characters: [Character], tail: Int) -> Step {
+  claim if tail > 0 { is_tail_step(result, characters, tail) }
+
   to = characters[..tail].find_last_where(character => not is_space(character)) else 0
   Step { to, width: total_width(characters[to..tail]) }
 }
