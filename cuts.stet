@@ -50,6 +50,16 @@ pub fn widest_within(
     }
   }
 
+  // Leaving out a space never costs a character that has room. A cut in the middle keeps its sides
+  // even, so it may not be the widest.
+  claim every other: Phrase {
+    if place != :middle
+        and is_cut(other, phrase, place, minimum, ellipsis)
+        and other.width <= room {
+      result is some(form) and other.width <= form.width
+    }
+  }
+
   characters = phrase.characters
   var cut = try deepest_cut(phrase, place, minimum)
   proof keeping_more_is_wider(phrase, cut)
@@ -84,6 +94,15 @@ pub fn widest_within(
     } else {
       break
     }
+  }
+
+  proof keeping_less_is_narrower(phrase, cut)
+  proof if head_step.to < characters.size {
+    keeping_more_is_wider(phrase, Cut { head: head_step.to, tail: characters.size })
+  }
+
+  proof if tail_step.to > 0 {
+    keeping_more_is_wider(phrase, Cut { head: 0, tail: tail_step.to })
   }
 
   cut.apply(phrase, ellipsis)
