@@ -83,6 +83,17 @@ wording that can be cut to fit is cut, and the text counts as a wording. A cut k
 that many on each side. A wording that's too short for that is never cut, but may still be shown
 whole. A segment's narrowest form is the narrowest that all this allows.
 
+**A cut leaves no space beside its ellipsis,** so `Olive Oil` becomes `Olive…` and never `Olive …`.
+This replaces the earlier rule that such spaces aren't trimmed. There's no setting, and it holds for a
+wording too, and for any ellipsis, even an empty one.
+- A side takes a space, or a run of them, only together with the character beyond. Room that it
+  can't use goes to the cut's other side, or else to the other segments.
+- Kept spaces count towards `minimum`. If that ends on a space, the side has to keep the next
+  character that isn't one too, so `Olive Oil` with a minimum of 6 is at least `Olive O…`.
+- A space is a character that's U+0020 alone. Tabs and no-break spaces are ordinary characters.
+- All other spaces stay: those in a whole text or wording, elsewhere in what a cut keeps, and in the
+  separator or the ellipsis itself.
+
 ## What's proved, and what's tested
 
 Proved of the text that `fit` returns, taking your `split` and `measure` to be right:
@@ -94,6 +105,8 @@ Proved of the text that `fit` returns, taking your `split` and `measure` to be r
 - Each is its text or a wording that's narrower than that, either whole or with an ellipsis in the
   place that you allowed. Each side that a cut keeps has at least your minimum of characters with
   some width, and at least one.
+- On each side that a cut keeps, the character next to the ellipsis isn't a space. A cut removes
+  nothing but the part that the ellipsis replaces, and a whole text or wording keeps all its spaces.
 - A wording is only cut if no narrower wording, and no equally wide one that you listed before it,
   could be cut to the same width or less.
 - A segment loses nothing while one whose keep priority is below its priority is on the line. Nor is
@@ -106,7 +119,9 @@ Proved of the text that `fit` returns, taking your `split` and `measure` to be r
 
 It's also proved that when a segment is offered room and has to be cut, the wording that's cut is the
 first that can be cut to fit that room, going from the narrowest up, and in your order where they're
-equally wide. How much room it's offered is only tested.
+equally wide. How much room it's offered is only tested. The function that cuts a wording at its start
+or its end is proved to return the widest cut that fits, so avoiding a space costs no letter that has
+room. That the line shows that very cut is only tested.
 
 `fit` is also proved to return, for any segments and any width, as long as memory lasts and your two
 functions return. It has one panic of its own, which is proved to happen only if `split`'s characters
@@ -115,6 +130,8 @@ don't make up their text. That's checked on every call, as is that each width fr
 
 Where the proofs stop:
 - They say nothing about whether `split` finds the right characters, or `measure` the right widths.
+- They only see a space where `split` returns one as a character by itself. One that's part of a
+  longer character, as with an accent on it, may be beside an ellipsis.
 - Widths are those of each text's own characters. If characters merge once they're side by side, as a
   bare accent does with the separator before it, the line may be displayed at another width, even one
   that's over `width`. That can happen on either side of a separator or an ellipsis.
@@ -127,9 +144,9 @@ proportional fonts:
 - that a segment which has to shrink uses the room that it's given: the widest wording that fits, or as
   much of a cut as fits. The proofs would let it show any allowed form that fits.
 - that the room that's left goes to the higher priority first, and how equal priorities share theirs
-- how a cut in the middle divides its room
+- how a cut in the middle divides its room, step by step
 - which of two equally wide wordings is shown whole
 
-That the time doesn't grow with the square of the input is only tested, on one very long text and on
-very many segments, even if all their priorities and keep priorities differ. It does grow with the
-ellipsis's length times the number of wordings that may be cut.
+That the time doesn't grow with the square of the input is only tested, on one very long text, on
+very long runs of spaces and on very many segments, even if all their priorities and keep priorities
+differ. It does grow with the ellipsis's length times the number of wordings that may be cut.
