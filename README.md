@@ -96,53 +96,52 @@ wording too, and for any ellipsis, even an empty one.
 
 ## What's proved, and what's tested
 
-Proved of the text that `fit` returns, taking your `split` and `measure` to be right:
+The proofs depend on the `split` and `measure` that `fit` is given. Here they're checked with the
+demo's, and Stet doesn't carry them over to yours. To have the list below proved with yours, claim
+`is_fitted` on your function that calls `fit`, as `fit_columns` does in demo/main.stet. That needs
+functions that change nothing, not even a cache, and do no input or output.
+
+Proved of the line that `fit` returns:
 - It consists of whole characters, which `split` found in the texts that you gave.
 - Their widths, with separators and ellipses, add up to no more than `width`. If that's negative, the
   line is empty.
 - A line that already fits is exactly its segments' texts, joined by the separator.
 - The surviving segments keep their order, with one separator between each pair.
-- Each is its text or a wording that's narrower than that, either whole or with an ellipsis in the
-  place that you allowed. Each side that a cut keeps has at least your minimum of characters with
-  some width, and at least one.
-- On each side that a cut keeps, the character next to the ellipsis isn't a space. A cut removes
-  nothing but the part that the ellipsis replaces, and a whole text or wording keeps all its spaces.
+- Each is its text or a narrower wording, either whole or with an ellipsis in the place that you
+  allowed. Only the part that the ellipsis replaces is removed, so all other spaces stay.
+- Each side that a cut keeps has at least your minimum of characters with some width, and at least
+  one. Its character next to the ellipsis isn't a space.
 - A wording is only cut if no narrower wording, and no equally wide one that you listed before it,
   could be cut to the same width or less.
 - A segment loses nothing while one whose keep priority is below its priority is on the line. Nor is
   it dropped while one with a lower keep priority is on the line.
 - A segment loses nothing if there's room for all the segments of at least its priority in full,
   beside the narrowest forms of the others whose keep priority is at least that high.
-- A segment is only dropped if neither its text nor a narrower wording, whole or in any such cut,
-  fits beside these: the segments whose priority is above its keep priority, in full; and, however
-  far they shrink, the others with a higher keep priority and the earlier survivors with the same one.
+- A segment is only dropped if its narrowest form has no room beside all of these:
+  - the segments whose priority is above its keep priority, in full
+  - the others with a higher keep priority, in their narrowest forms
+  - the earlier survivors with the same keep priority, in their narrowest forms
 
-It's also proved that when a segment is offered room and has to be cut, the wording that's cut is the
-first that can be cut to fit that room, going from the narrowest up, and in your order where they're
-equally wide. How much room it's offered is only tested. The function that cuts a wording at its start
-or its end is proved to return the widest cut that fits, so avoiding a space costs no letter that has
-room. That the line shows that very cut is only tested.
-
-`fit` is also proved to return, for any segments and any width, as long as memory lasts and your two
-functions return. It has one panic of its own, which is proved to happen only if `split`'s characters
-don't make up their text. That's checked on every call, as is that each width from `measure` is from
-0 to 2^56.
+With the demo's functions, `fit` is also proved to return for any segments and any width, as long as
+memory lasts. It panics if `split`'s characters don't make up their text, or if a width from `measure`
+isn't from 0 to 2^56. Both are checked on every call, whatever functions you pass.
 
 Where the proofs stop:
 - They say nothing about whether `split` finds the right characters, or `measure` the right widths.
-- They only see a space where `split` returns one as a character by itself. One that's part of a
-  longer character, as with an accent on it, may be beside an ellipsis.
+  The example's functions know nothing of escape sequences, tabs or newlines, so a cut can break a
+  colour code, a tab counts as no width, and a newline stays in the line.
+- They only see a space where `split` returns one as a character by itself, and only look at the one
+  character next to the ellipsis. So you may still see a space there if it carries an accent, or if
+  an invisible character, such as a direction mark, comes between the two.
 - Widths are those of each text's own characters. If characters merge once they're side by side, as a
   bare accent does with the separator before it, the line may be displayed at another width, even one
   that's over `width`. That can happen on either side of a separator or an ellipsis.
-- They're checked here for `fit` by itself, and with the demo's functions. Stet doesn't carry them over
-  to your own `split` and `measure`. To have the rules about the text checked with those, claim
-  `is_fitted` on your function that calls `fit`, as `fit_columns` does in demo/main.stet.
 
 Only tested, by examples and against a plain model, on generated lines for a terminal and in generated
 proportional fonts:
-- that a segment which has to shrink uses the room that it's given: the widest wording that fits, or as
-  much of a cut as fits. The proofs would let it show any allowed form that fits.
+- that a segment which has to shrink uses the room that it's given: the widest wording that fits, or
+  else as much as fits of the narrowest wording that can be cut. The function that cuts at the start
+  or the end is proved to return the widest cut that fits, but not that the line shows that cut.
 - that the room that's left goes to the higher priority first, and how equal priorities share theirs
 - how a cut in the middle divides its room, step by step
 - which of two equally wide wordings is shown whole
