@@ -1,14 +1,12 @@
 // Fits a terminal's status bar and a printed label into less and less room.
 import fitline { Segment, fit, is_fitted }
-import unicode
-
-fn characters(text: Str) -> List<Str> { unicode.graphemes(text).list() }
+import ./terminal { characters }
 
 // A terminal's widths are in columns. The claim has the package's rules proved for these functions.
 fn fit_columns(segments: [Segment], columns: Int) -> Text {
-  claim is_fitted(result, segments, columns, characters, unicode.display_width, " | ", "…")
+  claim is_fitted(result, segments, columns, characters, terminal.columns, " | ", "…")
 
-  fit(segments, columns, characters, unicode.display_width, separator: " | ")
+  fit(segments, columns, characters, terminal.columns, separator: " | ")
 }
 
 fn status_bar(columns: Int) -> Text {
