@@ -164,6 +164,21 @@ test "a character with no width doesn't count as something to read" {
   expect shrinking(cuttable("abcd\u{200b}", :middle), 3) == ["a…d\u{200b}", "", ""]
 }
 
+test "right-to-left text keeps both of its marks when it's cut" {
+  expect line([cuttable("\u{202b}Olive Oil\u{202c}", :end)], 6) == "\u{202b}Olive…\u{202c}"
+  expect line([cuttable("\u{2068}Olive\u{2069} Oil", :start)], 6) == "\u{2068}…e\u{2069} Oil"
+}
+
+test "the cut of a wording keeps that wording's invisible characters" {
+  oil = Segment { text: "\u{202b}Olive Oil\u{202c}", shorter: ["\u{2068}Oil\u{2069}"], cut: :end }
+  expect line([oil], 2) == "\u{2068}O…\u{2069}"
+}
+
+test "a tab or a space isn't invisible, even if it has no width" {
+  expect line([cuttable("ab\tcd\tef", :end)], 2) == "a…"
+  expect fit([cuttable("ab cd", :end)], 2, graphemes, c => if c == " " { 0 } else { 1 }) == "a…"
+}
+
 test "the ellipsis is measured like any other text, and may be empty" {
   segment = cuttable("abcdef", :end)
   expect line([segment], 5, ellipsis: "...") == "ab..."

@@ -1,4 +1,4 @@
-import fitline { Segment, fit }
+import fitline { Place, Segment, fit }
 
 test "a colour code is one character with no width" {
   code = each("\u{1b}[m", "\u{1b}[0m", "\u{1b}[1;31m", "\u{1b}[38:2::255:128:0m")
@@ -36,6 +36,29 @@ test "the characters make up the text, however its escapes are broken" (picks: L
 test "very many colour codes, and a very long unfinished one, are split" {
   expect characters("\u{1b}[31m".repeat(100_000)).size == 100_000
   expect characters("\u{1b}[{"1".repeat(100_000)}").size == 100_002
+}
+
+const red = "\u{1b}[31m"
+const green = "\u{1b}[32m"
+const reset = "\u{1b}[0m"
+
+fn error_and_clock(cut: Place, width: Int) -> Text {
+  segments = [Segment { text: "{red}ERROR{reset}", cut }, Segment { text: "12:30", priority: 1 }]
+  fit(segments, width, characters, columns)
+}
+
+test "a cut keeps the code that turns a colour on, and the one that turns it off" {
+  expect error_and_clock(:end, 10) == "{red}ERR…{reset} 12:30"
+  expect error_and_clock(:start, 10) == "{red}…ROR{reset} 12:30"
+}
+
+test "a dropped segment leaves no colour code" {
+  expect error_and_clock(each(Place.all), 7) == "12:30"
+}
+
+test "a cut in the middle keeps the colour codes in order" {
+  segment = Segment { text: "{red}disk{reset} is {green}full{reset}", cut: :middle }
+  expect fit([segment], 5, characters, columns) == "{red}di…{reset}{green}ll{reset}"
 }
 
 const readme: [u8] = embed "../README.md"
