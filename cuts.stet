@@ -192,6 +192,11 @@ pub spec fn is_cut(
   minimum: Int,
   ellipsis: Phrase,
 ) -> Bool {
+  // No cut loses a colour code or a direction mark, or changes their order.
+  claim if result and invisible(ellipsis.characters).size == 0 {
+    invisible(form.characters) == invisible(whole.characters)
+  }
+
   size = whole.characters.size
   any head in 0..size {
     any tail in head + 1..=size {
@@ -228,4 +233,13 @@ spec fn can_keep_tail(characters: [Character], tail: Int, minimum: Int) -> Bool 
 // How many of the characters have some width.
 spec fn visible(characters: [Character]) -> Int {
   characters.count(character => character.width > 0)
+}
+
+// The characters that have no width, other than spaces and tabs.
+spec fn invisible(characters: [Character]) -> [Character] {
+  characters.filter(character => cannot_be_seen(character))
+}
+
+spec fn cannot_be_seen(character: Character) -> Bool {
+  character.width == 0 and character.text != " " and character.text != "\t"
 }

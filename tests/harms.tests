@@ -1,0 +1,45 @@
+// Checks what must never happen to a line, from the line alone. The texts are drawn from pieces
+// that a terminal doesn't show as letters.
+import fitline { Place, Segment, fit }
+import /demo/terminal { characters }
+
+table Piece | text: Str    | is_invisible: Bool {
+  letter    | "a"          | false
+  wide      | "日"         | false
+  space     | " "          | false
+  tab       | "\t"         | false
+  red       | "\u{1b}[31m" | true
+  reset     | "\u{1b}[0m"  | true
+  mark      | "\u{200e}"   | true
+}
+
+type Word = List<Piece> where it.size <= 10
+
+fn text_of(pieces: [Piece]) -> Text { pieces.map(piece => piece.text).join("") }
+
+fn is_invisible(character: Str) -> Bool {
+  Piece.all.any(piece => piece.is_invisible and piece.text == character)
+}
+
+// The line at each width from 0 to `widest`. Spaces and tabs are both `blank` wide.
+fn lines(segments: [Segment], widest: Int, blank: Size, ellipsis: Str = "…") -> List<Text> {
+  List.filled_by(
+    widest + 1,
+    width => fit(
+      segments,
+      width,
+      characters,
+      character => if character is " " | "\t" { blank } else { terminal.columns(character) },
+      ellipsis: ellipsis,
+    ),
+  )
+}
+
+test "whatever is shown of a text has all of its invisible characters, in order" (word: Word) {
+  text = text_of(word)
+  segment = Segment { text, cut: each(Place.all) }
+  for line in lines([segment], 2 * word.size, each(0, 1), each("…", "")) {
+    if line.is_empty() { continue }
+    expect characters(line).filter(is_invisible) == characters(text).filter(is_invisible)
+  }
+}
