@@ -24,6 +24,8 @@
 10. A cut never leaves one of my text's spaces next to its ellipsis. That goes for a wording too, and
     for any ellipsis, even an empty one.
 11. A text or wording that's shown whole keeps all of its spaces.
+12. A cut keeps every invisible character of the text or wording that it cuts, in order. A character
+    is invisible if I measure it as having no width, and it isn't a space or a tab.
 
 ## Other rules
 - A keep priority that's missing or below the priority equals the priority.

@@ -10,7 +10,8 @@ pub type Place = start | middle | end
 // see a bare ellipsis, or a cut in the middle that looks like one at the start or the end.
 pub type Minimum = Int where it >= 1
 
-// The characters before `head` and those from `tail` on are kept, and those between are removed.
+// The characters before `head` and those from `tail` on are kept. Of those between, only the
+// invisible ones are.
 type Cut { head: Int, tail: Int }
 
 // A side grows by one character that isn't a space, with any spaces on the way to it. `to` is where
@@ -28,7 +29,7 @@ pub fn narrowest(phrase: Phrase, place: Place, minimum: Minimum, ellipsis: Phras
 
   cut = try deepest_cut(phrase, place, minimum)
   proof keeping_more_is_wider(phrase, cut)
-  cut.apply(phrase, ellipsis)
+  cut.apply(phrase, place, ellipsis)
 }
 
 // Keeps as much as fits in `room`, or returns none if even the narrowest cut is too wide. A cut in
@@ -105,7 +106,7 @@ pub fn widest_within(
     keeping_more_is_wider(phrase, Cut { head: 0, tail: tail_step.to })
   }
 
-  cut.apply(phrase, ellipsis)
+  cut.apply(phrase, place, ellipsis)
 }
 
 // If only spaces are left, the step goes to the phrase's end, so no cut can take it.
@@ -126,6 +127,11 @@ fn step_before(characters: [Character], tail: Int) -> Step {
 }
 
 fn is_space(character: Character) -> Bool { character.text == " " }
+
+// Colour codes and direction marks are invisible. A tab isn't, even if it's measured as no width.
+fn is_invisible(character: Character) -> Bool {
+  character.width == 0 and not is_space(character) and character.text != "\t"
+}
 
 // Each side that stays keeps just enough to have `minimum` characters with some width, and no space
 // beside the ellipsis.
@@ -180,11 +186,16 @@ fn shortest_tail(characters: [Character], minimum: Minimum) -> Int? {
   none
 }
 
-fn Cut.apply(self, phrase: Phrase, ellipsis: Phrase) -> Phrase {
-  Phrase.new(phrase.characters[..@head] + ellipsis.characters + phrase.characters[@tail..])
+// The invisible characters go on the side of the ellipsis that gives it the colour and direction of
+// the text that's kept. In the middle, that's the text before it.
+fn Cut.apply(self, phrase: Phrase, place: Place, ellipsis: Phrase) -> Phrase {
+  marks = phrase.characters[@head..@tail].filter(is_invisible)
+  between = if place == :start { marks + ellipsis.characters } else { ellipsis.characters + marks }
+  Phrase.new(phrase.characters[..@head] + between + phrase.characters[@tail..])
 }
 
 // Whether `form` is `whole` with the ellipsis in place of one or more whole characters at `place`.
+// The invisible ones among those stay, before an ellipsis at the start and after any other.
 pub spec fn is_cut(
   form: Phrase,
   whole: Phrase,
@@ -202,8 +213,19 @@ pub spec fn is_cut(
     any tail in head + 1..=size {
       can_cut(whole, place, minimum, head, tail)
         and form.characters
-          == whole.characters[..head] + ellipsis.characters + whole.characters[tail..]
+          == whole.characters[..head]
+            + stand_in(whole.characters[head..tail], place, ellipsis)
+            + whole.characters[tail..]
     }
+  }
+}
+
+// What a cut shows in place of the `replaced` characters.
+spec fn stand_in(replaced: [Character], place: Place, ellipsis: Phrase) -> [Character] {
+  if place == :start {
+    invisible(replaced) + ellipsis.characters
+  } else {
+    ellipsis.characters + invisible(replaced)
   }
 }
 

@@ -19,7 +19,8 @@ pub data Segment {
   // Other wordings, in any order. If the text doesn't fit, the widest of these that does is used.
   shorter: List<Text> = [],
   // If no wording fits, an ellipsis replaces this part of the narrowest one that it can make fit.
-  // A cut leaves no space beside the ellipsis. With none, the segment is never cut.
+  // A cut keeps every invisible character, and leaves no space beside the ellipsis. With none, the
+  // segment is never cut.
   cut: Place? = none,
   // How many characters with some width a cut has to keep, on each side if it's in the middle. Less
   // than 1 counts as 1. It never rules out a whole text or wording.

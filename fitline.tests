@@ -505,6 +505,13 @@ test "a very long run of spaces with no width is cut" {
   }) == "a…{letters}"
 }
 
+test "a very long run of invisible characters is kept by a cut" {
+  marks = "\u{200e}".repeat(200_000)
+  expect line([cuttable("ab{marks}cd", :end)], 2) == "a…{marks}"
+  expect line([cuttable("ab{marks}cd", :start)], 2) == "{marks}…d"
+  expect line([cuttable("a{marks}bc{marks}d", :middle)], 3) == "a{marks}…{marks}d"
+}
+
 test "very many segments are fitted, whether their priorities are equal or not" {
   equals = List.filled(20_000, cuttable("abcdef", :end))
   expect line(equals, 20_000 * 4 - 1) == List.filled(20_000, "ab…").join(" ")

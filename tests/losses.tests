@@ -49,7 +49,9 @@ fn Item.forms(self, ellipsis: [Letter]) -> List<List<Letter>> {
         is_tail_right = if place == :end { tail == word.size } else { @is_enough(word[tail..]) }
         has_stray_space = word[..head].last() == :space or word[tail..].first() == :space
         if has_stray_space { continue }
-        if is_head_right and is_tail_right { forms.push(word[..head] + ellipsis + word[tail..]) }
+        invisible = word[head..tail].filter(letter => letter == :invisible)
+        between = if place == :start { invisible + ellipsis } else { ellipsis + invisible }
+        if is_head_right and is_tail_right { forms.push(word[..head] + between + word[tail..]) }
       }
     }
   }

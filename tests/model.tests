@@ -91,6 +91,8 @@ fn Line.best(self, item: Item, room: Int) -> Glyphs? {
 
 fn Line.visible(self, glyphs: [Glyph]) -> Int { glyphs.count(glyph => @width_of([glyph]) > 0) }
 
+fn Line.is_invisible(self, glyph: Glyph) -> Bool { glyph != :space and @width_of([glyph]) == 0 }
+
 // How many glyphs a side keeps after one more step, which takes spaces only with the glyph beyond.
 fn stepped(side: [Glyph], kept: Int) -> Int {
   var count = kept + 1
@@ -126,8 +128,11 @@ fn Line.best_cut(self, text: [Glyph], place: Place, minimum: Int, room: Int) -> 
 }
 
 fn Line.cut_within(self, text: [Glyph], head: Int, tail: Int, room: Int) -> Glyphs? {
-  cut = text.first_items(head) + @ellipsis + text.last_items(tail)
-  if head + tail < text.size and @width_of(cut) <= room { cut } else { none }
+  if head + tail >= text.size { return none }
+  invisible = text[head..text.size - tail].filter(glyph => @is_invisible(glyph))
+  between = if head == 0 { invisible + @ellipsis } else { @ellipsis + invisible }
+  cut = text.first_items(head) + between + text.last_items(tail)
+  if @width_of(cut) <= room { cut } else { none }
 }
 
 // The form that the item has in the least room in which it has one. That room is found by halving.
