@@ -2,6 +2,7 @@
 
 pub module
 
+import ./breaks { is_one_line }
 import ./cuts
 import ./forms { Forms }
 import ./layout
@@ -50,6 +51,9 @@ pub fn fit(
           or any segment in segments { segment.has_character(character, split) }
       }
   }
+
+  // Texts and wordings never put a line break in the line.
+  claim if is_one_line(separator) and is_one_line(ellipsis) { is_one_line(result) }
 
   // A line that already fits comes back unchanged.
   spec gap = width_of(separator, split, measure)

@@ -43,3 +43,29 @@ test "whatever is shown of a text has all of its invisible characters, in order"
     expect characters(line).filter(is_invisible) == characters(text).filter(is_invisible)
   }
 }
+
+// Each line break, and the characters that are numbered just before and after them.
+const near_breaks = "\t\n\u{b}\u{c}\r\u{e}\u{84}\u{85}\u{86}\u{2027}\u{2028}\u{2029}\u{202a}a"
+const line_breaks = "\n\u{b}\u{c}\r\u{85}\u{2028}\u{2029}"
+
+type Pick = Int where 0 <= it < 14
+type Picks = List<Pick> where it.size <= 8
+
+fn picked(picks: Picks) -> Text {
+  Text.from_chars(picks.map(pick => near_breaks.char_list()[pick]))
+}
+
+// The text with a space for each line break, as a caller would have had to write it.
+fn spaced(text: Str) -> Text {
+  var result = text.replace("\r\n", " ")
+  for each in line_breaks.chars { result = result.replace("{each}", " ") }
+  result
+}
+
+test "no line has a line break, and each is fitted as a space" (text: Picks, wording: Picks) {
+  broken = Segment { text: picked(text), shorter: [picked(wording)], cut: each(Place.all) }
+  by_hand = Segment { ..broken, text: spaced(broken.text), shorter: broken.shorter.map(spaced) }
+  found = lines([broken, broken], 17, 1)
+  expect not found.any(line => line_breaks.chars.any(each => line.contains("{each}")))
+  expect found == lines([by_hand, by_hand], 17, 1)
+}
