@@ -8,7 +8,7 @@
 ## Rules that must always hold
 1. My line is never wider than the width that I gave, counting separators and ellipses, as long as
    the widths of its texts add up.
-2. A line that already fits comes back unchanged.
+2. A line that already fits comes back unchanged, apart from its line breaks.
 3. The segments that survive are in the order that I gave them.
 4. No character is ever split, so an accent stays with its letter.
 5. A segment only shows as its text, as one of its shorter wordings, or with an ellipsis in the
@@ -26,6 +26,8 @@
 11. A text or wording that's shown whole keeps all of its spaces.
 12. A cut keeps every invisible character of the text or wording that it cuts, in order. A character
     is invisible if I measure it as having no width, and it isn't a space or a tab.
+13. My texts and wordings never put a line break in the line. Each becomes one space before anything
+    is split or measured, and is a space for every other rule.
 
 ## Other rules
 - A keep priority that's missing or below the priority equals the priority.
@@ -57,6 +59,4 @@
   ends on a space has to keep the rest of that step too, so a text that's all spaces is never cut.
 - Each text is split by itself, and the finished line isn't measured again. So a segment that begins
   with a bare accent isn't measured as part of the separator before it.
-- Newlines, tabs and escape sequences are left to the caller's `split` and `measure`. With the
-  functions in README.md, a newline stays in the line, a tab has no width, and a cut can end inside
-  an escape sequence.
+- A carriage return that ends one text and a line feed that begins the next are two line breaks.

@@ -29,7 +29,7 @@ pub data Segment {
 }
 
 // Joins the segments into a line that's at most `width` wide, and may be empty. The least important
-// segments give way first.
+// segments give way first. Each line break in a text or wording becomes one space.
 //
 // `split` returns a text's displayed characters, which have to make up exactly that text, and
 // `measure` returns the width of one, in the same unit as `width`.
@@ -41,6 +41,8 @@ pub fn fit(
   separator: Str = " ",
   ellipsis: Str = "…",
 ) -> Text {
+  spec given = segments.map(segment => segment.tidied())
+
   // The line is whole characters from the texts that were given, and they aren't too wide together.
   claim any characters: List<Str> {
     result == characters.flat_map(character => character.bytes)
@@ -48,18 +50,18 @@ pub fn fit(
       and every character in characters {
         split(separator).has(character)
           or split(ellipsis).has(character)
-          or any segment in segments { segment.has_character(character, split) }
+          or any segment in given { segment.has_character(character, split) }
       }
   }
 
   // Texts and wordings never put a line break in the line.
   claim if is_one_line(separator) and is_one_line(ellipsis) { is_one_line(result) }
 
-  // A line that already fits comes back unchanged.
+  // A line that already fits comes back unchanged, apart from its line breaks.
   spec gap = width_of(separator, split, measure)
   claim if width >= 0
-      and segments.sum(segment => width_of(segment.text, split, measure) + gap) - gap <= width {
-    result == segments.map(segment => segment.text).join(separator)
+      and given.sum(segment => width_of(segment.text, split, measure) + gap) - gap <= width {
+    result == given.map(segment => segment.text).join(separator)
   }
 
   // What survives is in order and in an allowed form, and what gave way had to.
@@ -74,7 +76,8 @@ pub fn fit(
 
   between = Phrase.measured(separator, split, measure)
   mark = Phrase.measured(ellipsis, split, measure)
-  measured = segments.map(segment => segment.forms(mark, split, measure))
+  tidy = segments.map(segment => segment.tidied())
+  measured = tidy.map(segment => segment.forms(mark, split, measure))
   line = layout.line(measured, width, between)
 
   // These steps carry the line's claims from measured Characters back to the caller's texts.
@@ -83,8 +86,7 @@ pub fn fit(
     every character: phrase.Character {
       if forms.has_character(character) {
         character.width == measure(character.text)
-          and (split(ellipsis).has(character.text)
-            or segments[at].has_character(character.text, split))
+          and (split(ellipsis).has(character.text) or tidy[at].has_character(character.text, split))
       }
     }
   }
@@ -97,7 +99,7 @@ pub fn fit(
   prove every character in pieces {
     split(separator).has(character)
       or split(ellipsis).has(character)
-      or any segment in segments { segment.has_character(character, split) }
+      or any segment in tidy { segment.has_character(character, split) }
   }
 
   proof flat_map_same(
@@ -109,11 +111,11 @@ pub fn fit(
 
   // The layout finds that the line fits exactly when the claim does.
   prove measured.sum(forms => forms.full.width + between.width)
-    == segments.sum(segment => width_of(segment.text, split, measure) + gap)
+    == tidy.sum(segment => width_of(segment.text, split, measure) + gap)
   proof phrase.joining_all(
     measured.map(forms => some(forms.full)),
     between,
-    segments.map(segment => segment.text),
+    tidy.map(segment => segment.text),
   )
 
   line.text()
@@ -134,7 +136,7 @@ pub spec fn is_fitted(
     between.is_measured(separator, split, measure) and any measured: List<Forms> {
       measured.size == segments.size
         and every at, segment in segments {
-          segment.is_measured_as(measured[at], ellipsis, split, measure)
+          segment.tidied().is_measured_as(measured[at], ellipsis, split, measure)
         }
         and any parts: List<Phrase?> {
           rules.are_kept(parts, measured, width, between.width)
@@ -169,6 +171,15 @@ spec fn width_of(text: Str, split: fn(Str) -> List<Str>, measure: fn(Str) -> Siz
 
 spec fn Segment.has_character(self, character: Str, split: fn(Str) -> List<Str>) -> Bool {
   split(@text).has(character) or any wording in @shorter { split(wording).has(character) }
+}
+
+// Returns the segment as it's fitted, which is with spaces for its line breaks.
+fn Segment.tidied(self) -> Segment {
+  Segment {
+    ..self,
+    text: breaks.as_spaces(@text),
+    shorter: @shorter.map(wording => breaks.as_spaces(wording)),
+  }
 }
 
 fn Segment.forms(

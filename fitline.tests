@@ -289,8 +289,8 @@ test "tabs, the separator and the ellipsis are left as they were given" {
   expect line([plain("a\tb", 1), cuttable("cde", :end)], 4, "\r\n", "\n") == "a\tb\r\ncd\n"
 }
 
-test "newlines, tabs and escapes are characters like any other" {
-  expect fit([cuttable("a\n\tbcd", :end)], 5, graphemes, _ => 1) == "a\n\tb…"
+test "tabs and escapes that have some width are characters like any other" {
+  expect fit([cuttable("a\n\tbcd", :end)], 5, graphemes, _ => 1) == "a \tb…"
   expect fit([cuttable("\u{1b}[1mbold\u{1b}[0m", :end)], 9, graphemes, _ => 1) == "\u{1b}[1mbold…"
 }
 
@@ -535,6 +535,11 @@ test "a very long run of invisible characters is kept by a cut" {
   expect line([cuttable("ab{marks}cd", :end)], 2) == "a…{marks}"
   expect line([cuttable("ab{marks}cd", :start)], 2) == "{marks}…d"
   expect line([cuttable("a{marks}bc{marks}d", :middle)], 3) == "a{marks}…{marks}d"
+}
+
+test "a very long run of line breaks is cut" {
+  expect line([cuttable("a{"\r\n".repeat(200_000)}bcd", :end)], 200_003)
+    == "a{" ".repeat(200_000)}b…"
 }
 
 test "very many segments are fitted, whether their priorities are equal or not" {
