@@ -69,3 +69,33 @@ test "no line has a line break, and each is fitted as a space" (text: Picks, wor
   expect not found.any(line => line_breaks.chars.any(each => line.contains("{each}")))
   expect found == lines([by_hand, by_hand], 17, 1)
 }
+
+type Rank = Int where 0 <= it <= 2
+data Item { text: Word, shorter: List<Word>, priority: Rank, keep_priority: Rank?, cut: Place? }
+type Items = List<Item> where it.size <= 4
+
+fn Item.segment(self) -> Segment {
+  Segment {
+    text: text_of(@text),
+    shorter: @shorter.map(word => text_of(word)),
+    priority: @priority,
+    keep_priority: @keep_priority,
+    cut: @cut,
+  }
+}
+
+// The width of the whole line, when a space or a tab is one column.
+fn full_width(segments: [Segment]) -> Int {
+  characters(segments.map(segment => segment.text).join(" ").replace("\t", " "))
+    .sum(terminal.columns)
+}
+
+test "an empty segment makes no difference to a line that's too long" (items: Items, extra: Item) {
+  others = items.map(item => item.segment()).filter(segment => not segment.text.is_empty())
+  empties = List.filled(each(1, 2), Segment { ..extra.segment(), text: "" })
+  for at in 0..=others.size {
+    segments = others[..at] + empties + others[at..]
+    too_little = full_width(segments) - 1
+    expect lines(segments, too_little, 1) == lines(others, too_little, 1)
+  }
+}
