@@ -29,7 +29,8 @@ pub data Segment {
 }
 
 // Joins the segments into a line that's at most `width` wide, and may be empty. The least important
-// segments give way first. Each line break in a text or wording becomes one space.
+// segments give way first, after any empty ones. Each line break in a text or wording becomes one
+// space.
 //
 // `split` returns a text's displayed characters, which have to make up exactly that text, and
 // `measure` returns the width of one, in the same unit as `width`.
@@ -77,7 +78,8 @@ pub fn fit(
   between = Phrase.measured(separator, split, measure)
   mark = Phrase.measured(ellipsis, split, measure)
   tidy = segments.map(segment => segment.tidied())
-  measured = tidy.map(segment => segment.forms(mark, split, measure))
+  var measured = tidy.map(segment => segment.forms(mark, split, measure))
+  layout.drop_empty_if_too_long(edit measured, width, between.width)
   line = layout.line(measured, width, between)
 
   // These steps carry the line's claims from measured Characters back to the caller's texts.
@@ -139,8 +141,12 @@ pub spec fn is_fitted(
           segment.tidied().is_measured_as(measured[at], ellipsis, split, measure)
         }
         and any parts: List<Phrase?> {
-          rules.are_kept(parts, measured, width, between.width)
-            and line == phrase.joined(parts, between).flat_map(character => character.text.bytes)
+          rules.are_kept(
+            parts,
+            rules.contenders(measured, width, between.width),
+            width,
+            between.width,
+          ) and line == phrase.joined(parts, between).flat_map(character => character.text.bytes)
         }
     }
   }

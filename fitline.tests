@@ -40,7 +40,7 @@ test "a character with no width fits a width of 0, but not a negative one" {
   expect line([plain("\u{200b}")], 0) == "\u{200b}" and line([plain("\u{200b}")], -1) == ""
 }
 
-test "an empty segment keeps its separator" {
+test "an empty segment keeps its separator in a line that fits" {
   expect line([plain("a"), plain(""), plain("b")], 4, "|") == "a||b"
 }
 

@@ -8,6 +8,26 @@ import ./forms { Forms }
 import ./phrase { Phrase, TextWidth, Width, cost_of, join, joined }
 import ./rules { are_allowed }
 
+// Drops the empty segments if the line is too long, so that their separators don't crowd out text.
+pub fn drop_empty_if_too_long(edit segments: List<Forms>, width: Int, gap: TextWidth) {
+  claim identical(segments, rules.contenders(old segments, width, gap))
+
+  if is_too_long(segments, width, gap) { segments.retain(segment => not segment.full.is_empty()) }
+}
+
+fn is_too_long(segments: [Forms], width: Int, gap: TextWidth) -> Bool {
+  claim result == (segments.sum(segment => segment.full.width + gap) > width + gap)
+
+  // This stops as soon as it knows, since the total for all of the segments might overflow.
+  var spare: Width = width + gap
+  for segment in segments {
+    if spare < 0 { return true }
+    spare -= segment.full.width + gap
+  }
+
+  spare < 0
+}
+
 // Fits the segments into one line.
 pub fn line(segments: [Forms], width: Int, separator: Phrase) -> Phrase {
   claim never panics

@@ -73,6 +73,13 @@ pub fn Phrase.text(self) -> Text {
   text
 }
 
+// Whether there's no text, even if `split` found an empty character in that.
+pub fn Phrase.is_empty(self) -> Bool {
+  claim result == (@bytes().size == 0)
+
+  @characters.all(character => character.text.is_empty())
+}
+
 // Joins the phrases that are there, with a separator between each pair.
 pub fn join(parts: [Phrase?], separator: Phrase) -> Phrase {
   claim result.characters == joined(parts, separator)

@@ -6,6 +6,12 @@
 import ./forms { Forms }
 import ./phrase { Phrase, cost_of }
 
+// The segments that the rules below are about. If the line is too long, the empty ones aren't.
+pub spec fn contenders(segments: [Forms], width: Int, gap: Int) -> [Forms] {
+  if segments.sum(segment => segment.full.width + gap) <= width + gap { return segments }
+  segments.filter(segment => segment.full.bytes().size > 0)
+}
+
 pub spec fn are_kept(parts: [Phrase?], segments: [Forms], width: Int, gap: Int) -> Bool {
   are_allowed(parts, segments)
     and are_within(parts, width, gap)

@@ -93,12 +93,19 @@ fn survivors(items: [Item], width: Int, ellipsis: [Letter]) -> List<Text> {
   line.split('|').map(part => Text(part))
 }
 
+// A line that's too long loses its empty items first.
+fn contenders(items: [Item], width: Int) -> List<Item> {
+  is_too_long = items.sum(item => width_of(item.text)) > width
+  items.filter(item => not (is_too_long and item.text.is_empty()))
+}
+
 fn least_room(items: [Item], ellipsis: [Letter]) -> Int {
   items.sum(item => item.forms(ellipsis).map(form => width_of(form)).sorted()[0])
 }
 
 test "equals all survive if their narrowest forms fit together" (items: [Item; 3], ellipsis: Mark) {
-  expect survivors(items, least_room(items, ellipsis), ellipsis).size == 3
+  width = least_room(items, ellipsis)
+  expect survivors(items, width, ellipsis).size == contenders(items, width).size
 }
 
 test "the room that equals leave is too little for any of them to show a wider wording" (
@@ -108,7 +115,7 @@ test "the room that equals leave is too little for any of them to show a wider w
   for width in least_room(items, ellipsis)..=items.sum(item => width_of(item.text)) {
     shown = survivors(items, width, ellipsis).map(part => characters(part).sum(measure))
     spare = width - shown.sum()
-    for at, item in items {
+    for at, item in contenders(items, width) {
       wordings = Item { ..item, cut: none }.forms(ellipsis)
       expect not wordings.any(wording => shown[at] < width_of(wording) <= shown[at] + spare)
     }

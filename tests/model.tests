@@ -164,6 +164,10 @@ fn Line.above(self, level: Int) -> List<Glyphs?> {
 // Tries each level in turn, from one that's below every priority to one that has nothing above it.
 fn Line.modeled(self, width: Int) -> Glyphs {
   if width < 0 { return [] }
+  if @full_width() > width and @items.any(item => item.text.is_empty()) {
+    return Line { ..self, items: @items.filter(item => not item.text.is_empty()) }.modeled(width)
+  }
+
   var level = -1
   while @spare(@above(level), width) < 0 { level += 1 }
 
