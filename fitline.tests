@@ -74,8 +74,19 @@ test "a text is empty even if split finds one empty character in it" {
   expect fit([plain("", 2), plain("ab", 1)], 2, text => [text], text => text.size) == "ab"
 }
 
-test "an empty wording keeps its separator too" {
-  expect line([plain("a", 1), Segment { text: "long", shorter: [""] }], 7, " | ") == "a | "
+test "an empty wording leaves no separator behind" {
+  expect line([plain("a", 1), Segment { text: "long", shorter: [""] }], 7, " | ") == "a"
+  expect line([plain("a", 1), Segment { text: "UTF-8", shorter: [""] }], 8, " | ") == "a"
+}
+
+test "an empty wording doesn't take the place of a cut" {
+  oil = Segment { text: "Extra Virgin Olive Oil", shorter: [""], cut: :end }
+  expect line([oil], 21) == "Extra Virgin Olive O…"
+}
+
+test "a wording that has no width, or is only a line break, isn't empty" {
+  expect line([Segment { text: "Olive", shorter: ["\u{200e}"], cut: :end }], 4) == "\u{200e}"
+  expect line([Segment { text: "Olive", shorter: ["\n"], cut: :end }], 4) == " "
 }
 
 test "any Int is a priority" {
