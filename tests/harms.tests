@@ -99,3 +99,15 @@ test "an empty segment makes no difference to a line that's too long" (items: It
     expect lines(segments, too_little, 1) == lines(others, too_little, 1)
   }
 }
+
+test "an empty wording makes no difference to any line" (items: Items) {
+  listed = items.map(item => item.segment())
+  without = listed.map(segment => Segment {
+    ..segment,
+    shorter: segment.shorter.filter(wording => not wording.is_empty()),
+  })
+
+  padded = listed.map(segment => Segment { ..segment, shorter: [""] + segment.shorter + [""] })
+  widest = full_width(listed) + 1
+  expect lines(each(listed, padded), widest, 1) == lines(without, widest, 1)
+}
