@@ -30,6 +30,7 @@
     is split or measured, and is a space for every other rule.
 14. An empty segment makes no difference to a line that's too long. It goes first, with its
     separator, and rules 6 and 7 are about the other segments.
+15. An empty wording makes no difference to any line.
 
 ## Other rules
 - A keep priority that's missing or below the priority equals the priority.
@@ -47,8 +48,7 @@
   Shares round up. What's left after that isn't shared evenly, so two like segments may be shown as
   "abcdefghij…" and "ABCDE…".
 - A negative width gives an empty line.
-- An empty wording keeps its separator, so "a" and a segment that has shrunk to "" give "a | ".
-- A text is only empty if it has nothing at all, so not if it's a space or a colour code.
+- A text or wording is only empty if it has nothing at all, so not if it's a space or a colour code.
 - Of wordings that are equally wide, the first that fits, or can be cut to fit, is used. One that's
   no narrower than the text is never used, even for a cut.
 - A space is a character from `split` that's U+0020 and nothing else. A tab, a no-break space and a

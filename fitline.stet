@@ -18,6 +18,7 @@ pub data Segment {
   // When it's dropped. If this is missing or below the priority, it equals the priority.
   keep_priority: Int? = none,
   // Other wordings, in any order. If the text doesn't fit, the widest of these that does is used.
+  // An empty one is ignored.
   shorter: List<Text> = [],
   // If no wording fits, an ellipsis replaces this part of the narrowest one that it can make fit.
   // A cut keeps every invisible character, and leaves no space beside the ellipsis. With none, the
@@ -179,12 +180,16 @@ spec fn Segment.has_character(self, character: Str, split: fn(Str) -> List<Str>)
   split(@text).has(character) or any wording in @shorter { split(wording).has(character) }
 }
 
-// Returns the segment as it's fitted, which is with spaces for its line breaks.
+// Returns the segment as it's fitted, with spaces for its line breaks and no empty wordings.
 fn Segment.tidied(self) -> Segment {
   Segment {
     ..self,
     text: breaks.as_spaces(@text),
-    shorter: @shorter.map(wording => breaks.as_spaces(wording)),
+    shorter: @shorter.filter_map(wording => if wording.is_empty() {
+      none
+    } else {
+      breaks.as_spaces(wording)
+    }),
   }
 }
 

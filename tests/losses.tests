@@ -40,7 +40,8 @@ fn Item.is_enough(self, side: [Letter]) -> Bool {
 // The text and each narrower wording, whole and cut in every way that the item allows.
 fn Item.forms(self, ellipsis: [Letter]) -> List<List<Letter>> {
   var forms = List<List<Letter>>()
-  for word in [@text].list() + @shorter.filter(word => width_of(word) < width_of(@text)) {
+  narrower = @shorter.filter(word => not word.is_empty() and width_of(word) < width_of(@text))
+  for word in [@text].list() + narrower {
     forms.push(word)
     place = @cut else continue
     for head in 0..word.size {

@@ -78,13 +78,14 @@ fn Line.spare(self, parts: [Glyphs?], width: Int) -> Int { width - @width_of(@jo
 // The item's best form in `room`, which is found by trying one form after another.
 fn Line.best(self, item: Item, room: Int) -> Glyphs? {
   if @width_of(item.text) <= room { return item.text }
-  if item.shorter.sorted_by(each => -@width_of(each)).first_where(each => @width_of(each) <= room)
+  shorter = item.shorter.filter(each => not each.is_empty())
+  if shorter.sorted_by(each => -@width_of(each)).first_where(each => @width_of(each) <= room)
       is some(wording) {
     return wording
   }
 
   place = try item.cut
-  narrower = item.shorter.filter(each => @width_of(each) < @width_of(item.text))
+  narrower = shorter.filter(each => @width_of(each) < @width_of(item.text))
   wordings = ([item.text].list() + narrower).sorted_by(each => @width_of(each))
   wordings.filter_map(text => @best_cut(text, place, max(item.minimum, 1), room)).first()
 }
