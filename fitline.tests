@@ -286,6 +286,29 @@ test "a cut keeps the spaces at its text's far end, with the character beyond th
   expect shrinking(cuttable("    ", each(Place.all)), 4) == ["    ", "", "", ""]
 }
 
+test "a cut leaves no space beside its ellipsis, even across invisible characters" {
+  expect [8, 7, 6].map(width => line([cuttable("Olive \u{200e}Oil", :end)], width))
+    == ["Olive \u{200e}O…", "Olive…\u{200e}", "Olive…\u{200e}"]
+  expect line([cuttable("\u{2068}Olive\u{2069} Oil", :start)], 5) == "\u{2068}\u{2069}…Oil"
+  expect line([cuttable("ab \u{200e} cd \u{200f}ef", :middle)], 6) == "ab…\u{200e}\u{200f}ef"
+}
+
+test "a minimum that ends on a space isn't met by an invisible character after it" {
+  oil = Segment { text: "Olive \u{200e}Oil", cut: :end, minimum: 6 }
+  expect line([oil], 8) == "Olive \u{200e}O…" and line([oil], 7) == ""
+  mirrored = Segment { text: "Olive\u{200e} Oil", cut: :start, minimum: 4 }
+  expect line([mirrored], 6) == "…e\u{200e} Oil" and line([mirrored], 5) == ""
+}
+
+test "an invisible character that touches a kept letter stays on that side of the ellipsis" {
+  expect line([cuttable("Olive\u{200e} Oil", :end)], 7) == "Olive\u{200e}…"
+  expect line([cuttable("Olive \u{200e}Oil", :start)], 5) == "…\u{200e}Oil"
+}
+
+test "a tab with no width may come between a space and the ellipsis" {
+  expect line([cuttable("ab \tcd", :end)], 4) == "ab \t…"
+}
+
 test "only U+0020 by itself is a space" {
   expect line([cuttable("500\u{a0}ml bottle", :end)], 5) == "500\u{a0}…"
   other = each("\t", "\u{a0}", "\u{3000}", " \u{301}", "\u{200b}")
