@@ -231,7 +231,7 @@ spec fn stand_in(replaced: [Character], place: Place, ellipsis: Phrase) -> [Char
 
 // Whether a cut at `place` may remove the characters from `head` up to `tail`. The side that the
 // ellipsis replaces keeps nothing, and any other keeps at least `minimum` that have some width, and
-// has no space beside the ellipsis.
+// has no space beside the ellipsis, even across invisible characters.
 spec fn can_cut(whole: Phrase, place: Place, minimum: Int, head: Int, tail: Int) -> Bool {
   size = whole.characters.size
   0 <= head < tail <= size
@@ -239,17 +239,26 @@ spec fn can_cut(whole: Phrase, place: Place, minimum: Int, head: Int, tail: Int)
     and (if place == :end { tail == size } else { can_keep_tail(whole.characters, tail, minimum) })
 }
 
-// These two don't call `is_space`, so that a slip in it can't change what's claimed.
+// These don't call `is_space` or `is_invisible`, so that a slip there can't change what's claimed.
 spec fn can_keep_head(characters: [Character], head: Int, minimum: Int) -> Bool {
   0 < head <= characters.size
     and visible(characters[..head]) >= minimum
-    and characters[head - 1].text != " "
+    and any last in 0..head {
+      is_solid(characters[last]) and every at in last + 1..head { cannot_be_seen(characters[at]) }
+    }
 }
 
 spec fn can_keep_tail(characters: [Character], tail: Int, minimum: Int) -> Bool {
   0 <= tail < characters.size
     and visible(characters[tail..]) >= minimum
-    and characters[tail].text != " "
+    and any first in tail..characters.size {
+      is_solid(characters[first]) and every at in tail..first { cannot_be_seen(characters[at]) }
+    }
+}
+
+// Whether the character is neither a space nor invisible.
+spec fn is_solid(character: Character) -> Bool {
+  character.text != " " and not cannot_be_seen(character)
 }
 
 // How many of the characters have some width.

@@ -44,6 +44,15 @@ test "whatever is shown of a text has all of its invisible characters, in order"
   }
 }
 
+test "no space is seen beside an ellipsis" (text: Word, wording: Word) {
+  shorter: List<Text> = [text_of(wording)]
+  segment = Segment { text: text_of(text), shorter, cut: each(Place.all), minimum: each(1, 2) }
+  for line in lines([segment], 2 * text.size, each(0, 1)) {
+    seen = characters(line).filter(character => not is_invisible(character)).join("")
+    expect not seen.contains(" …") and not seen.contains("… ")
+  }
+}
+
 // Each line break, and the characters that are numbered just before and after them.
 const near_breaks = "\t\n\u{b}\u{c}\r\u{e}\u{84}\u{85}\u{86}\u{2027}\u{2028}\u{2029}\u{202a}a"
 const line_breaks = "\n\u{b}\u{c}\r\u{85}\u{2028}\u{2029}"
