@@ -21,8 +21,8 @@
    narrowest of its wordings, whole or in a cut that its minimum and rule 10 allow.
 8. I always get a line, as long as my `split` keeps the text and my `measure` is from 0 to 2^56.
 9. A cut never keeps fewer characters than my minimum.
-10. A cut never leaves one of my text's spaces next to its ellipsis. That goes for a wording too, and
-    for any ellipsis, even an empty one.
+10. A cut never leaves one of my text's spaces next to its ellipsis. That goes for a wording too, for
+    any ellipsis, even an empty one, and across invisible characters.
 11. A text or wording that's shown whole keeps all of its spaces.
 12. A cut keeps every invisible character of the text or wording that it cuts, in order. A character
     is invisible if I measure it as having no width, and it isn't a space or a tab.
@@ -52,9 +52,11 @@
 - Of wordings that are equally wide, the first that fits, or can be cut to fit, is used. One that's
   no narrower than the text is never used, even for a cut.
 - A space is a character from `split` that's U+0020 and nothing else. A tab, a no-break space and a
-  space that carries an accent are ordinary characters. So is one with no width, even after a space.
-- Each side of a cut grows by steps. A step is one character that isn't a space, with any spaces on
-  the way to it, and is taken whole or not at all. A very long run of spaces doesn't make that slow.
+  space that carries an accent are ordinary characters.
+- Each side of a cut grows by steps, and a step is taken whole or not at all. It's one character, or
+  if that's a space, everything up to and including the next that's neither a space nor invisible.
+  So invisible characters that touch a kept letter stay on its side of the ellipsis.
+- A very long run of spaces or invisible characters doesn't make fitting slow.
 - A cut in the middle gives each step to the side that's narrower so far, or to the start if they're
   equal. If that step doesn't fit, the other side gets the room.
 - The spaces that a cut keeps count towards its minimum, if they have some width. A side whose minimum

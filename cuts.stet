@@ -14,8 +14,8 @@ pub type Minimum = Int where it >= 1
 // invisible ones are.
 type Cut { head: Int, tail: Int }
 
-// A side grows by one character that isn't a space, with any spaces on the way to it. `to` is where
-// that puts the side's edge, and `width` is what it adds.
+// A side grows by one character. If that's a space, it also takes everything up to and including
+// the next that ends a gap. `to` is where that puts the side's edge, and `width` is what it adds.
 type Step { to: Int, width: TextWidth }
 
 // Keeps as little as a cut may, or returns none if the phrase is too short to cut.
@@ -109,20 +109,27 @@ pub fn widest_within(
   cut.apply(phrase, place, ellipsis)
 }
 
-// If only spaces are left, the step goes to the phrase's end, so no cut can take it.
+// If nothing ends a gap, the step goes to the phrase's end, so no cut can take it.
 fn step_after(characters: [Character], head: Int) -> Step {
-  claim if head < characters.size { is_head_step(result, characters, head) }
+  require 0 <= head < characters.size
+  claim is_head_step(result, characters, head)
 
-  last = characters[head..].find_where(character => not is_space(character))
+  last = if is_space(characters[head]) { characters[head..].find_where(ends_gap) } else { 0 }
   to = if last is some(offset) { head + offset + 1 } else { characters.size }
   Step { to, width: total_width(characters[head..to]) }
 }
 
-// If only spaces are left, the step goes to the phrase's start, so no cut can take it.
+// If nothing ends a gap, the step goes to the phrase's start, so no cut can take it.
 fn step_before(characters: [Character], tail: Int) -> Step {
-  claim if tail > 0 { is_tail_step(result, characters, tail) }
+  require 0 < tail <= characters.size
+  claim is_tail_step(result, characters, tail)
 
-  to = characters[..tail].find_last_where(character => not is_space(character)) else 0
+  to = if is_space(characters[tail - 1]) {
+    characters[..tail].find_last_where(ends_gap) else 0
+  } else {
+    tail - 1
+  }
+
   Step { to, width: total_width(characters[to..tail]) }
 }
 
@@ -131,6 +138,11 @@ fn is_space(character: Character) -> Bool { character.text == " " }
 // Colour codes and direction marks are invisible. A tab isn't, even if it's measured as no width.
 fn is_invisible(character: Character) -> Bool {
   character.width == 0 and not is_space(character) and character.text != "\t"
+}
+
+// Whether the character, unlike an invisible one, can stand between a space and the ellipsis.
+fn ends_gap(character: Character) -> Bool {
+  not is_space(character) and not is_invisible(character)
 }
 
 // Each side that stays keeps just enough to have `minimum` characters with some width, and no space
@@ -164,7 +176,7 @@ fn shortest_head(characters: [Character], minimum: Minimum) -> Int? {
   var seen = 0
   for at, character in characters {
     if character.width > 0 { seen += 1 }
-    if seen >= minimum and not is_space(character) { return at + 1 }
+    if seen >= minimum and ends_gap(character) { return at + 1 }
   }
 
   none
@@ -180,7 +192,7 @@ fn shortest_tail(characters: [Character], minimum: Minimum) -> Int? {
   var seen = 0
   for at, character in reverse characters {
     if character.width > 0 { seen += 1 }
-    if seen >= minimum and not is_space(character) { return at }
+    if seen >= minimum and ends_gap(character) { return at }
   }
 
   none
@@ -241,11 +253,9 @@ spec fn can_cut(whole: Phrase, place: Place, minimum: Int, head: Int, tail: Int)
 
 // These don't call `is_space` or `is_invisible`, so that a slip there can't change what's claimed.
 spec fn can_keep_head(characters: [Character], head: Int, minimum: Int) -> Bool {
-  0 < head <= characters.size
-    and visible(characters[..head]) >= minimum
-    and any last in 0..head {
-      is_solid(characters[last]) and every at in last + 1..head { cannot_be_seen(characters[at]) }
-    }
+  0 < head <= characters.size and visible(characters[..head]) >= minimum and any last in 0..head {
+    is_solid(characters[last]) and every at in last + 1..head { cannot_be_seen(characters[at]) }
+  }
 }
 
 spec fn can_keep_tail(characters: [Character], tail: Int, minimum: Int) -> Bool {

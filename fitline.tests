@@ -601,6 +601,16 @@ test "a very long run of invisible characters is kept by a cut" {
   expect line([cuttable("a{marks}bc{marks}d", :middle)], 3) == "a{marks}…{marks}d"
 }
 
+test "a very long run of spaces and invisible characters is cut, while the other side grows" {
+  gap = " \u{200e}".repeat(100_000)
+  marks = "\u{200e}".repeat(100_000)
+  letters = "x".repeat(50_000)
+  expect line([cuttable("a{gap}{letters}", :middle)], 50_002) == "a…{marks}{letters}"
+  expect line([cuttable("{letters}{gap}a", :middle)], 50_002) == "{letters}…{marks}a"
+  expect line([cuttable("a {marks}日{letters}", :end)], 4) == "a…{marks}"
+  expect line([cuttable("{letters}日{marks} a", :start)], 4) == "{marks}…a"
+}
+
 test "a very long run of line breaks is cut" {
   expect line([cuttable("a{"\r\n".repeat(200_000)}bcd", :end)], 200_003)
     == "a{" ".repeat(200_000)}b…"

@@ -29,18 +29,28 @@ proof fn keeping_less_is_narrower(whole: Phrase, cut: Cut) {
   }
 }
 
-// Whether `step` takes the head just past the next character that isn't a space, or to the end.
+// Whether `step` takes the head past one character. From a space, it goes just past the next solid
+// character, or to the end.
 spec fn is_head_step(step: Step, characters: [Character], head: Int) -> Bool {
   0 <= head < step.to <= characters.size
-    and (every at in head..step.to - 1 { characters[at].text == " " })
-    and (step.to == characters.size or characters[step.to - 1].text != " ")
+    and (if characters[head].text == " " {
+      (every at in head..step.to - 1 { not is_solid(characters[at]) })
+        and (step.to == characters.size or is_solid(characters[step.to - 1]))
+    } else {
+      step.to == head + 1
+    })
     and step.width == characters[head..step.to].sum(each => each.width)
 }
 
-// Whether `step` takes the tail back to the next character that isn't a space, or to the start.
+// Whether `step` takes the tail back by one character. From a space, it goes back to the next solid
+// character, or to the start.
 spec fn is_tail_step(step: Step, characters: [Character], tail: Int) -> Bool {
   0 <= step.to < tail <= characters.size
-    and (every at in step.to + 1..tail { characters[at].text == " " })
-    and (step.to == 0 or characters[step.to].text != " ")
+    and (if characters[tail - 1].text == " " {
+      (every at in step.to + 1..tail { not is_solid(characters[at]) })
+        and (step.to == 0 or is_solid(characters[step.to]))
+    } else {
+      step.to == tail - 1
+    })
     and step.width == characters[step.to..tail].sum(each => each.width)
 }

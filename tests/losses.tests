@@ -48,7 +48,8 @@ fn Item.forms(self, ellipsis: [Letter]) -> List<List<Letter>> {
       for tail in head + 1..=word.size {
         is_head_right = if place == :start { head == 0 } else { @is_enough(word[..head]) }
         is_tail_right = if place == :end { tail == word.size } else { @is_enough(word[tail..]) }
-        has_stray_space = word[..head].last() == :space or word[tail..].first() == :space
+        has_stray_space = word[..head].last_where(letter => letter != :invisible) == :space
+          or word[tail..].first_where(letter => letter != :invisible) == :space
         if has_stray_space { continue }
         invisible = word[head..tail].filter(letter => letter == :invisible)
         between = if place == :start { invisible + ellipsis } else { ellipsis + invisible }

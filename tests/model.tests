@@ -94,27 +94,32 @@ fn Line.visible(self, glyphs: [Glyph]) -> Int { glyphs.count(glyph => @width_of(
 
 fn Line.is_invisible(self, glyph: Glyph) -> Bool { glyph != :space and @width_of([glyph]) == 0 }
 
-// How many glyphs a side keeps after one more step, which takes spaces only with the glyph beyond.
-fn stepped(side: [Glyph], kept: Int) -> Int {
+// How many glyphs a side keeps after one more step. That's the fewest with which the last glyph
+// that isn't invisible isn't a space.
+fn Line.stepped(self, side: [Glyph], kept: Int) -> Int {
   var count = kept + 1
-  while count < side.size and side[count - 1] == :space { count += 1 }
+  while count < side.size
+      and side[..count].last_where(glyph => not @is_invisible(glyph)) == :space {
+    count += 1
+  }
+
   count
 }
 
 fn Line.best_cut(self, text: [Glyph], place: Place, minimum: Int, room: Int) -> Glyphs? {
   var head = 0, tail = 0  // How many glyphs are kept at each end.
   while place != :start and head < text.size and @visible(text.first_items(head)) < minimum {
-    head = stepped(text, head)
+    head = @stepped(text, head)
   }
 
   while place != :end and tail < text.size and @visible(text.last_items(tail)) < minimum {
-    tail = stepped(text.reversed(), tail)
+    tail = @stepped(text.reversed(), tail)
   }
 
   var best = try @cut_within(text, head, tail, room)
   loop {
-    next_head = stepped(text, head)
-    next_tail = stepped(text.reversed(), tail)
+    next_head = @stepped(text, head)
+    next_tail = @stepped(text.reversed(), tail)
     longer_head = if place == :start { none } else { @cut_within(text, next_head, tail, room) }
     longer_tail = if place == :end { none } else { @cut_within(text, head, next_tail, room) }
     is_tails_turn = @width_of(text.last_items(tail)) < @width_of(text.first_items(head))
@@ -259,9 +264,10 @@ test "a lone segment gives way as the model's does, whichever cut it allows" (
 test "every short text with spaces is cut as the model cuts it" {
   cut = each(Place.all)
   font: Font? = each(none, some([3, 2, 1, 4, 7, 5, 0, 0]))
+  other = each(Glyph.wide, Glyph.invisible)
   var texts: List<Glyphs> = [[]]
   for _ in 0..7 {
-    texts = texts.flat_map(text => [Glyph.a, Glyph.wide, Glyph.space].map(glyph => text + [glyph]))
+    texts = texts.flat_map(text => [Glyph.a, other, Glyph.space].map(glyph => text + [glyph]))
     for text in texts {
       for minimum in 1..=2 {
         item = Item { text, priority: 0, shorter: [], cut, minimum }
