@@ -201,9 +201,15 @@ fn shortest_tail(characters: [Character], minimum: Minimum) -> Int? {
 // The invisible characters go on the side of the ellipsis that gives it the colour and direction of
 // the text that's kept. In the middle, that's the text before it.
 fn Cut.apply(self, phrase: Phrase, place: Place, ellipsis: Phrase) -> Phrase {
-  marks = phrase.characters[@head..@tail].filter(is_invisible)
-  between = if place == :start { marks + ellipsis.characters } else { ellipsis.characters + marks }
-  Phrase.new(phrase.characters[..@head] + between + phrase.characters[@tail..])
+  characters = phrase.characters
+  var shown = List<Character>()
+  shown.reserve(@head + ellipsis.characters.size + characters.size - @tail)
+  shown.extend(characters[..@head])
+  if place != :start { shown.extend(ellipsis.characters) }
+  shown.extend(characters[@head..@tail].filter(is_invisible))
+  if place == :start { shown.extend(ellipsis.characters) }
+  shown.extend(characters[@tail..])
+  Phrase.new(shown)
 }
 
 // Whether `form` is `whole` with the ellipsis in place of one or more whole characters at `place`.
