@@ -4,7 +4,10 @@
 pub fn as_spaces(text: Str) -> Text {
   claim is_one_line(result)
   claim if is_one_line(text) { result == text }
+  claim result.is_empty() == text.is_empty()
 
+  prove text.char_list().map(char => Int(u32(char))) == utf8_chars(text)
+  prove text.chars.any(is_line_break) == not is_one_line(text)
   if not text.chars.any(is_line_break) { return text }
   chars = text.replace("\r\n", " ").char_list()
   Text.from_chars(chars.map(char => if is_line_break(char) { ' ' } else { char }))
@@ -14,7 +17,17 @@ fn is_line_break(char: Char) -> Bool { char is '\n'..='\r' | '\u{85}' | '\u{2028
 
 // Whether `text` has none of the characters that Unicode says always end a line.
 pub spec fn is_one_line(text: [u8]) -> Bool {
+  opaque
+
   every code in utf8_chars(text) {
     not (0xa <= code <= 0xd or code == 0x85 or code == 0x2028 or code == 0x2029)
   }
+}
+
+// Joining two texts neither makes a line break nor hides one.
+pub proof fn joining_two(first: [u8], second: [u8]) {
+  require is_utf8(first)
+  claim is_one_line(first + second) == (is_one_line(first) and is_one_line(second))
+
+  utf8_chars_join(first, second)
 }

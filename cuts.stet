@@ -201,7 +201,15 @@ fn shortest_tail(characters: [Character], minimum: Minimum) -> Int? {
 // The invisible characters go on the side of the ellipsis that gives it the colour and direction of
 // the text that's kept. In the middle, that's the text before it.
 fn Cut.apply(self, phrase: Phrase, place: Place, ellipsis: Phrase) -> Phrase {
+  require 0 <= @head < @tail <= phrase.characters.size
+  claim result.characters == spliced(phrase, place, ellipsis, @head, @tail)
+
   characters = phrase.characters
+  proof filter_same(
+    characters[@head..@tail],
+    each => is_invisible(each),
+    each => cannot_be_seen(each),
+  )
   var shown = List<Character>()
   shown.reserve(@head + ellipsis.characters.size + characters.size - @tail)
   shown.extend(characters[..@head])
@@ -213,7 +221,6 @@ fn Cut.apply(self, phrase: Phrase, place: Place, ellipsis: Phrase) -> Phrase {
 }
 
 // Whether `form` is `whole` with the ellipsis in place of one or more whole characters at `place`.
-// The invisible ones among those stay, before an ellipsis at the start and after any other.
 pub spec fn is_cut(
   form: Phrase,
   whole: Phrase,
@@ -230,21 +237,39 @@ pub spec fn is_cut(
   any head in 0..size {
     any tail in head + 1..=size {
       can_cut(whole, place, minimum, head, tail)
-        and form.characters
-          == whole.characters[..head]
-            + stand_in(whole.characters[head..tail], place, ellipsis)
-            + whole.characters[tail..]
+        and form.characters == spliced(whole, place, ellipsis, head, tail)
     }
   }
 }
 
-// What a cut shows in place of the `replaced` characters.
-spec fn stand_in(replaced: [Character], place: Place, ellipsis: Phrase) -> [Character] {
-  if place == :start {
-    invisible(replaced) + ellipsis.characters
-  } else {
-    ellipsis.characters + invisible(replaced)
+// What a cut shows if it replaces the characters from `head` up to `tail`. The invisible ones among
+// those stay, before an ellipsis at the start and after any other.
+spec fn spliced(
+  whole: Phrase,
+  place: Place,
+  ellipsis: Phrase,
+  head: Int,
+  tail: Int,
+) -> [Character] {
+  opaque
+  spec characters = whole.characters
+
+  require 0 <= head < tail <= characters.size
+
+  claim result.sum(each => each.width)
+    == characters[..head].sum(each => each.width)
+      + ellipsis.width
+      + characters[tail..].sum(each => each.width)
+  claim every each in result { characters.has(each) or ellipsis.characters.has(each) }
+  claim if invisible(ellipsis.characters).size == 0 {
+    invisible(result) == invisible(characters)
+  } by {
+    invisible_in_three(characters, head, tail)
   }
+
+  marks = invisible(whole.characters[head..tail])
+  between = if place == :start { marks + ellipsis.characters } else { ellipsis.characters + marks }
+  whole.characters[..head] + between + whole.characters[tail..]
 }
 
 // Whether a cut at `place` may remove the characters from `head` up to `tail`. The side that the
@@ -284,6 +309,8 @@ spec fn visible(characters: [Character]) -> Int {
 
 // The characters that have no width, other than spaces and tabs.
 spec fn invisible(characters: [Character]) -> [Character] {
+  claim result.sum(character => character.width) == 0
+
   characters.filter(character => cannot_be_seen(character))
 }
 

@@ -2,6 +2,8 @@
 
 pub module
 
+part proofs/fitline
+
 import ./breaks { is_one_line }
 import ./cuts
 import ./forms { Forms }
@@ -79,22 +81,35 @@ pub fn fit(
   between = Phrase.measured(separator, split, measure)
   mark = Phrase.measured(ellipsis, split, measure)
   tidy = segments.map(segment => segment.tidied())
-  var measured = tidy.map(segment => segment.forms(mark, split, measure))
-  layout.drop_empty_if_too_long(edit measured, width, between.width)
+  measured = measure_all(tidy, mark, split, measure)
+
+  // The layout finds that the line fits exactly when the claim does.
+  prove measured.sum(forms => forms.full.width + between.width)
+    == tidy.sum(segment => width_of(segment.text, split, measure) + gap)
+  proof phrase.joining_all(
+    measured.map(forms => some(forms.full)),
+    between,
+    tidy.map(segment => segment.text),
+  )
+
+  prove are_measured_as(tidy, measured, ellipsis, split, measure)
+  prove every segment in tidy { segment.is_one_line() }
   line = layout.line(measured, width, between)
 
   // These steps carry the line's claims from measured Characters back to the caller's texts.
   spec pieces = line.characters.map(character => character.text)
-  prove every at, forms in measured {
-    every character: phrase.Character {
-      if forms.has_character(character) {
-        character.width == measure(character.text)
-          and (split(ellipsis).has(character.text) or tidy[at].has_character(character.text, split))
-      }
-    }
+  prove every character in line.characters {
+    between.characters.has(character)
+      or mark.characters.has(character)
+      or any segment in tidy { segment.gives(character, split, measure) }
   }
 
   prove every character in line.characters { character.width == measure(character.text) }
+  prove if is_one_line(separator) and is_one_line(ellipsis) {
+    every character in line.characters { is_one_line(character.text) }
+  }
+
+  proof phrase.breaks_are_in_characters(line.characters)
 
   // `pieces` is the list that the claim says exists. A proof for a caller's own `split` and
   // `measure` needs each of its three properties spelled out.
@@ -110,15 +125,6 @@ pub fn fit(
     character => character.bytes,
     line.characters,
     character => character.text.bytes,
-  )
-
-  // The layout finds that the line fits exactly when the claim does.
-  prove measured.sum(forms => forms.full.width + between.width)
-    == tidy.sum(segment => width_of(segment.text, split, measure) + gap)
-  proof phrase.joining_all(
-    measured.map(forms => some(forms.full)),
-    between,
-    tidy.map(segment => segment.text),
   )
 
   line.text()
@@ -137,10 +143,7 @@ pub spec fn is_fitted(
 ) -> Bool {
   any between: Phrase {
     between.is_measured(separator, split, measure) and any measured: List<Forms> {
-      measured.size == segments.size
-        and every at, segment in segments {
-          segment.tidied().is_measured_as(measured[at], ellipsis, split, measure)
-        }
+      are_measured_as(segments.map(segment => segment.tidied()), measured, ellipsis, split, measure)
         and any parts: List<Phrase?> {
           rules.are_kept(
             parts,
@@ -150,6 +153,18 @@ pub spec fn is_fitted(
           ) and line == phrase.joined(parts, between).flat_map(character => character.text.bytes)
         }
     }
+  }
+}
+
+spec fn are_measured_as(
+  segments: [Segment],
+  measured: [Forms],
+  ellipsis: Str,
+  split: fn(Str) -> List<Str>,
+  measure: fn(Str) -> Size,
+) -> Bool {
+  measured.size == segments.size and every at, segment in segments {
+    segment.is_measured_as(measured[at], ellipsis, split, measure)
   }
 }
 
@@ -180,8 +195,22 @@ spec fn Segment.has_character(self, character: Str, split: fn(Str) -> List<Str>)
   split(@text).has(character) or any wording in @shorter { split(wording).has(character) }
 }
 
+spec fn Segment.is_one_line(self) -> Bool {
+  is_one_line(@text) and every wording in @shorter { is_one_line(wording) }
+}
+
 // Returns the segment as it's fitted, with spaces for its line breaks and no empty wordings.
 fn Segment.tidied(self) -> Segment {
+  claim result.is_one_line()
+  claim result.text.is_empty() == @text.is_empty()
+  claim every wording in result.shorter { not wording.is_empty() }
+
+  // Nothing else changes.
+  claim identical(self, Segment { ..result, text: @text, shorter: @shorter })
+  claim if @is_one_line() {
+    result.text == @text and result.shorter == @shorter.filter(wording => not wording.is_empty())
+  }
+
   Segment {
     ..self,
     text: breaks.as_spaces(@text),
@@ -193,29 +222,55 @@ fn Segment.tidied(self) -> Segment {
   }
 }
 
+fn measure_all(
+  segments: [Segment],
+  ellipsis: Phrase,
+  split: fn(Str) -> List<Str>,
+  measure: fn(Str) -> Size,
+) -> List<Forms> {
+  claim result.size == segments.size
+  claim every at, segment in segments { segment.has_forms(result[at], ellipsis, split, measure) }
+
+  // This and the loop in `forms` aren't a `map`, since the proof would then fail for a `split` such
+  // as the one in demo/terminal.stet.
+  var measured = List<Forms>()
+  measured.reserve(segments.size)
+  for at, segment in segments {
+    invariant measured.size == at
+    invariant every done in 0..at {
+      segments[done].has_forms(measured[done], ellipsis, split, measure)
+    }
+
+    measured.push(segment.forms(ellipsis, split, measure))
+  }
+
+  measured
+}
+
 fn Segment.forms(
   self,
   ellipsis: Phrase,
   split: fn(Str) -> List<Str>,
   measure: fn(Str) -> Size,
 ) -> Forms {
-  claim every text: Str {
-    if ellipsis.is_measured(text, split, measure) { @is_measured_as(result, text, split, measure) }
-  }
+  claim @has_forms(result, ellipsis, split, measure)
 
-  claim result.full.bytes() == @text and result.full.width == width_of(@text, split, measure)
-  claim every character: phrase.Character {
-    if result.has_character(character) {
-      ellipsis.characters.has(character)
-        or (character.width == measure(character.text) and @has_character(character.text, split))
+  var shorter = List<Phrase>()
+  for at, wording in @shorter {
+    invariant shorter.size == at
+    invariant every done in 0..at { shorter[done].is_measured(@shorter[done], split, measure) }
+    invariant every done in 0..at {
+      every character in shorter[done].characters { @gives(character, split, measure) }
     }
+
+    shorter.push(Phrase.measured(wording, split, measure))
   }
 
   Forms {
     priority: @priority,
     keep_priority: max(@keep_priority else @priority, @priority),
     full: Phrase.measured(@text, split, measure),
-    shorter: @shorter.map(wording => Phrase.measured(wording, split, measure)),
+    shorter,
     cut: @cut,
     minimum: max(@minimum, 1),
     ellipsis,

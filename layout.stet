@@ -8,11 +8,37 @@ import ./forms { Forms }
 import ./phrase { Phrase, TextWidth, Width, cost_of, join, joined }
 import ./rules { are_allowed }
 
-// Drops the empty segments if the line is too long, so that their separators don't crowd out text.
-pub fn drop_empty_if_too_long(edit segments: List<Forms>, width: Int, gap: TextWidth) {
-  claim identical(segments, rules.contenders(old segments, width, gap))
+// Fits the segments into one line.
+pub fn line(take segments: List<Forms>, width: Int, separator: Phrase) -> Phrase {
+  spec given = old segments
 
-  if is_too_long(segments, width, gap) { segments.retain(segment => not segment.full.is_empty()) }
+  claim never panics
+  claim terminates
+  claim result.width <= max(width, 0)
+
+  // The line is parts that keep the rules, in the segments' order, with separators between them.
+  claim any parts: List<Phrase?> {
+    rules.are_kept(parts, rules.contenders(given, width, separator.width), width, separator.width)
+      and result.characters == joined(parts, separator)
+  }
+
+  claim every character in result.characters {
+    separator.characters.has(character) or any segment in given { segment.has_character(character) }
+  }
+
+  // A line that already fits comes back unchanged.
+  claim if given.sum(segment => segment.full.width + separator.width) - separator.width <= width
+      and width >= 0 {
+    result.characters == joined(given.map(segment => some(segment.full)), separator)
+  }
+
+  // Empty segments go first, so that their separators don't crowd out any text.
+  if is_too_long(segments, width, separator.width) {
+    segments.retain(segment => not segment.full.is_empty())
+  }
+
+  prove identical(segments, rules.contenders(old segments, width, separator.width))
+  join(arrange(segments, width, separator.width), separator)
 }
 
 fn is_too_long(segments: [Forms], width: Int, gap: TextWidth) -> Bool {
@@ -26,32 +52,6 @@ fn is_too_long(segments: [Forms], width: Int, gap: TextWidth) -> Bool {
   }
 
   spare < 0
-}
-
-// Fits the segments into one line.
-pub fn line(segments: [Forms], width: Int, separator: Phrase) -> Phrase {
-  claim never panics
-  claim terminates
-  claim result.width <= max(width, 0)
-
-  // The line is parts that keep the rules, in the segments' order, with separators between them.
-  claim any parts: List<Phrase?> {
-    rules.are_kept(parts, segments, width, separator.width)
-      and result.characters == joined(parts, separator)
-  }
-
-  claim every character in result.characters {
-    separator.characters.has(character)
-      or any segment in segments { segment.has_character(character) }
-  }
-
-  // A line that already fits comes back unchanged.
-  claim if segments.sum(segment => segment.full.width + separator.width) - separator.width <= width
-      and width >= 0 {
-    result.characters == joined(segments.map(segment => some(segment.full)), separator)
-  }
-
-  join(arrange(segments, width, separator.width), separator)
 }
 
 // Returns what to show for each segment, or none for one that's dropped.

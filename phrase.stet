@@ -1,5 +1,6 @@
 // Text that has been split into displayed characters and measured. The rest of the package only
 // handles whole Characters, so it has no way to split one.
+import ./breaks { is_one_line }
 
 // A total of characters' widths. It has 128 bits so that no widths that a caller gives overflow it.
 pub type Width = i128
@@ -29,6 +30,10 @@ pub fn total_width(characters: [Character]) -> TextWidth {
 pub fn Phrase.measured(text: Str, split: fn(Str) -> List<Str>, measure: fn(Str) -> Size) -> Phrase {
   claim result.width == split(text).sum(piece => measure(piece))
   claim result.is_measured(text, split, measure)
+  claim if is_one_line(text) {
+    every character in result.characters { is_one_line(character.text) }
+  }
+
   claim before split_changed_text(changed) {
     split(changed).flat_map(piece => piece.bytes) != changed
   }
@@ -42,6 +47,8 @@ pub fn Phrase.measured(text: Str, split: fn(Str) -> List<Str>, measure: fn(Str) 
       character => character.text.bytes,
     )
   }
+
+  proof breaks_are_in_characters(phrase.characters)
 
   // The line is built from the pieces, so carrying on would silently change the caller's text.
   if phrase.text() != text { split_changed_text(text) }
@@ -137,5 +144,17 @@ pub proof fn joining_all(parts: [Phrase?], separator: Phrase, texts: [[u8]]) {
 
   if parts.size > 0 {
     joining_all(parts[..parts.size - 1], separator, texts[..texts.size - 1])
+  }
+}
+
+// A text has a line break just if one of its characters does.
+pub proof fn breaks_are_in_characters(characters: [Character]) {
+  claim is_one_line(characters.flat_map(character => character.text.bytes))
+    == every character in characters { is_one_line(character.text) }
+
+  if characters.size > 0 {
+    rest = characters[1..]
+    breaks_are_in_characters(rest)
+    breaks.joining_two(characters[0].text, rest.flat_map(character => character.text.bytes))
   }
 }

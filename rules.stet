@@ -8,6 +8,10 @@ import ./phrase { Phrase, cost_of }
 
 // The segments that the rules below are about. If the line is too long, the empty ones aren't.
 pub spec fn contenders(segments: [Forms], width: Int, gap: Int) -> [Forms] {
+  claim every segment in result {
+    any given in segments { identical(segment, given) }
+  }
+
   if segments.sum(segment => segment.full.width + gap) <= width + gap { return segments }
   segments.filter(segment => segment.full.bytes().size > 0)
 }

@@ -54,3 +54,22 @@ spec fn is_tail_step(step: Step, characters: [Character], tail: Int) -> Bool {
     })
     and step.width == characters[step.to..tail].sum(each => each.width)
 }
+
+proof fn invisible_in_three(characters: [Character], head: Int, tail: Int) {
+  require 0 <= head < tail <= characters.size
+
+  spec marks = invisible(characters[head..tail])
+
+  claim invisible(characters)
+    == invisible(characters[..head]) + marks + invisible(characters[tail..])
+  claim invisible(marks) == marks
+
+  prove identical(characters, characters[..head] + characters[head..tail] + characters[tail..])
+  filter_join(characters[..head], characters[head..tail], each => cannot_be_seen(each))
+  filter_join(
+    characters[..head] + characters[head..tail],
+    characters[tail..],
+    each => cannot_be_seen(each),
+  )
+  filter_all(marks, each => cannot_be_seen(each))
+}
