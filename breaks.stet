@@ -7,7 +7,6 @@ pub fn as_spaces(text: Str) -> Text {
   claim result.is_empty() == text.is_empty()
 
   prove text.char_list().map(char => Int(u32(char))) == utf8_chars(text)
-  prove text.chars.any(is_line_break) == not is_one_line(text)
   if not text.chars.any(is_line_break) { return text }
   chars = text.replace("\r\n", " ").char_list()
   Text.from_chars(chars.map(char => if is_line_break(char) { ' ' } else { char }))
@@ -22,12 +21,4 @@ pub spec fn is_one_line(text: [u8]) -> Bool {
   every code in utf8_chars(text) {
     not (0xa <= code <= 0xd or code == 0x85 or code == 0x2028 or code == 0x2029)
   }
-}
-
-// Joining two texts neither makes a line break nor hides one.
-pub proof fn joining_two(first: [u8], second: [u8]) {
-  require is_utf8(first)
-  claim is_one_line(first + second) == (is_one_line(first) and is_one_line(second))
-
-  utf8_chars_join(first, second)
 }

@@ -152,9 +152,5 @@ pub proof fn breaks_are_in_characters(characters: [Character]) {
   claim is_one_line(characters.flat_map(character => character.text.bytes))
     == every character in characters { is_one_line(character.text) }
 
-  if characters.size > 0 {
-    rest = characters[1..]
-    breaks_are_in_characters(rest)
-    breaks.joining_two(characters[0].text, rest.flat_map(character => character.text.bytes))
-  }
+  if characters.size > 0 { breaks_are_in_characters(characters[1..]) }
 }

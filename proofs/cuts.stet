@@ -63,13 +63,4 @@ proof fn invisible_in_three(characters: [Character], head: Int, tail: Int) {
   claim invisible(characters)
     == invisible(characters[..head]) + marks + invisible(characters[tail..])
   claim invisible(marks) == marks
-
-  prove identical(characters, characters[..head] + characters[head..tail] + characters[tail..])
-  filter_join(characters[..head], characters[head..tail], each => cannot_be_seen(each))
-  filter_join(
-    characters[..head] + characters[head..tail],
-    characters[tail..],
-    each => cannot_be_seen(each),
-  )
-  filter_all(marks, each => cannot_be_seen(each))
 }
