@@ -1,9 +1,9 @@
 # Notes
 
 ## Open questions
-- Should a segment be dropped when its minimum ends on a space and the next character doesn't fit?
-  It is for now. "Olive Oil" with a minimum of 6 is "Olive O…" at 8 columns and gone at 7, since
-  "Olive …" would break rule 10 and "Olive…" would break rule 9.
+- Should a text or wording that's only spaces or invisible characters count as empty? It doesn't for
+  now, since only one with nothing in it is called empty. So a branch name that's just a colour and
+  its reset keeps its separator, and a wording of one space is shown in place of a cut.
 
 ## Rules that must always hold
 1. My line is never wider than the width that I gave, counting separators and ellipses, as long as
@@ -48,7 +48,6 @@
   Shares round up. What's left after that isn't shared evenly, so two like segments may be shown as
   "abcdefghij…" and "ABCDE…".
 - A negative width gives an empty line.
-- A text or wording is only empty if it has nothing at all, so not if it's a space or a colour code.
 - Of wordings that are equally wide, the first that fits, or can be cut to fit, is used. One that's
   no narrower than the text is never used, even for a cut.
 - A space is a character from `split` that's U+0020 and nothing else. A tab, a no-break space and a
@@ -61,6 +60,9 @@
   equal. If that step doesn't fit, the other side gets the room.
 - The spaces that a cut keeps count towards its minimum, if they have some width. A side whose minimum
   ends on a space has to keep the rest of that step too, so a text that's all spaces is never cut.
+  If that step has no room, the segment may be dropped. "Olive Oil" with a minimum of 6 is "Olive O…"
+  at 8 columns and gone at 7, since "Olive …" would break rule 10 and "Olive…" would break rule 9.
 - Each text is split by itself, and the finished line isn't measured again. So a segment that begins
   with a bare accent isn't measured as part of the separator before it.
 - A carriage return that ends one text and a line feed that begins the next are two line breaks.
+- A line break's space is split like any other, so an accent that follows may join it.

@@ -86,17 +86,24 @@ fn leading_colour_code(text: Str) -> Str? {
 - `measure` returns one character's width, from 0 to 2^56. Any whole unit will do, such as columns or
   dots. Widths are taken to add up, so kerning and ligatures aren't counted.
 - `separator` and `ellipsis` are split and measured like any other text, and may be empty.
+- Each line break in a text or wording becomes one space before anything is split or measured, at any
+  width. That's any of U+000A to U+000D, U+0085, U+2028 and U+2029, and CR LF counts as one. Tabs, the
+  separator and the ellipsis are left as you gave them.
 
 | A `Segment`'s field | Default | Meaning |
 |-|-|-|
 | `text` | | What to show when there's room. |
 | `priority` | `0` | When it shrinks. Any Int, and a higher number shrinks later. |
 | `keep_priority` | `none` | When it's dropped. Any Int. If it's missing or below `priority`, it equals `priority`. |
-| `shorter` | `[]` | Other wordings, in any order. |
+| `shorter` | `[]` | Other wordings, in any order. An empty one is ignored. |
 | `cut` | `none` | The part that an ellipsis may replace: `:start`, `:middle` or `:end`. |
 | `minimum` | `1` | How many characters a cut has to keep, on each side if it's in the middle. Less than 1 counts as 1. |
 
 ## What gives way
+
+When a line is too long, the segments whose text is empty all go first, with their separators,
+whatever their priorities. The others are fitted as if you had given only them, and the rest of this
+section is about those. A line that fits keeps its empty segments.
 
 With no keep priorities, the lowest priority goes first. Its segments shrink, and are all dropped
 before a higher priority loses anything. A higher keep priority holds a segment on the line, in its
@@ -119,16 +126,50 @@ wording that can be cut to fit is cut, and the text counts as a wording. A cut k
 that many on each side. A wording that's too short for that is never cut, but may still be shown
 whole. A segment's narrowest form is the narrowest that all this allows.
 
-**A cut leaves no space beside its ellipsis,** so `Olive Oil` becomes `Olive…` and never `Olive …`.
-This replaces the earlier rule that such spaces aren't trimmed. There's no setting, and it holds for a
-wording too, and for any ellipsis, even an empty one.
-- A side takes a space, or a run of them, only together with the character beyond. Room that it
-  can't use goes to the cut's other side, or else to the other segments.
-- Kept spaces count towards `minimum`. If that ends on a space, the side has to keep the next
-  character that isn't one too, so `Olive Oil` with a minimum of 6 is at least `Olive O…`.
+**A cut keeps every invisible character,** so a colour is still turned off, and right-to-left text is
+still closed. A character is invisible if `measure` gives it no width and it isn't a space or a tab.
+Those in the part that's replaced stay in order, just before an ellipsis at the start and just after
+any other. They don't count towards `minimum`. A dropped segment leaves nothing.
+
+**A cut leaves no space beside its ellipsis,** even across invisible characters, so `Olive Oil` becomes
+`Olive…` and never `Olive …`. There's no setting, and it holds for a wording too, and for any
+ellipsis, even an empty one.
+- A side takes a space only together with everything up to and including the next character that's
+  neither a space nor invisible. Room that it can't use goes to the cut's other side, or else to the
+  other segments.
+- Kept spaces count towards `minimum`. If that ends on a space, the side has to keep that next
+  character too, so `Olive Oil` with a minimum of 6 is at least `Olive O…`.
 - A space is a character that's U+0020 alone. Tabs and no-break spaces are ordinary characters.
 - All other spaces stay: those in a whole text or wording, elsewhere in what a cut keeps, and in the
   separator or the ellipsis itself.
+
+## Limits
+
+These all follow from the rules above, but may surprise you. The examples are in terminal columns.
+- **A space can get a segment dropped,** and less important ones go with it. `Olive Oil`, cut at the
+  end with a minimum of 6, is gone at 7. Padding does the same with no minimum: `Olive Oil` and six
+  spaces, cut at the start, is gone at 7 too.
+- **One important segment that's too wide blanks the line.** `feature/autumn-menu` with no cut, before
+  a less important `12:30`, gives an empty line at 18.
+- **A short wording turns off every wider cut.** `Extra Virgin Olive Oil`, cut at the end, with the
+  wording `Oil`, gives `Oil` at 21.
+- **Only a text with nothing in it is empty.** One that's just spaces or colour codes is an ordinary
+  text or wording, so it can still crowd out a segment or take the place of a cut.
+- **Like segments can end up uneven.** The equals `quarterly-report.txt` and `quarterly-budget.txt`,
+  both cut at the end, and a long date with the wording `12:30`, give `quarterly-repo… quarter… 12:30`
+  at 30.
+- **A wider line can show fewer segments.** The equals `feature/autumn-menu`, `UTF-8` and `12:30` give
+  `UTF-8 12:30` at 18, and `feature/autumn-menu` alone at 19.
+- **With an empty ellipsis, a cut in the middle can join two words.** `12 50` gives `1250` at 4.
+- **Characters that merge can make the line too wide.** Widths are those of each text's own
+  characters, which may merge across a separator or an ellipsis. `❤` and a segment of U+FE0F alone,
+  with an empty separator, take 2 columns at a width of 1.
+- **Both `split` functions above part some Burmese vowel signs from their letters,** as Unicode's rules
+  do. `ရေးဆွဲပါ`, cut at the start, gives `…ါ` at 2.
+- **An escape sequence that your `split` doesn't know can be broken by a cut,** which still keeps its
+  invisible U+001B. The first example knows none, and the terminal's functions only know colour codes.
+- **A `Segment` can't be passed from Python.** `stet build --lib python` refuses an `export fn` that
+  takes one, so have yours make its own segments. Only Stet callers are promised.
 
 ## What's proved, and what's tested
 
@@ -137,16 +178,22 @@ demo's, and Stet doesn't carry them over to yours. To have the list below proved
 `is_fitted` on your function that calls `fit`, as `fit_columns` does in demo/main.stet. That needs
 functions that change nothing, not even a cache, and do no input or output.
 
-Proved of the line that `fit` returns:
+Proved of the line that `fit` returns, where a text or wording is taken after its line breaks have
+been replaced, and an empty wording isn't one:
 - It consists of whole characters, which `split` found in the texts that you gave.
 - Their widths, with separators and ellipses, add up to no more than `width`. If that's negative, the
   line is empty.
+- It has no line break, if the separator and the ellipsis have none. A text or wording that had none
+  isn't changed on the way.
 - A line that already fits is exactly its segments' texts, joined by the separator.
+- A line that's too long has none of its empty segments, and the points below are about the others.
 - The surviving segments keep their order, with one separator between each pair.
 - Each is its text or a narrower wording, either whole or with an ellipsis in the place that you
   allowed. Only the part that the ellipsis replaces is removed, so all other spaces stay.
+- The invisible characters of that part all stay, in order, just before an ellipsis at the start and
+  just after any other.
 - Each side that a cut keeps has at least your minimum of characters with some width, and at least
-  one. Its character next to the ellipsis isn't a space.
+  one. Its nearest character to the ellipsis that isn't invisible isn't a space.
 - A wording is only cut if no narrower wording, and no equally wide one that you listed before it,
   could be cut to the same width or less.
 - A segment loses nothing while one whose keep priority is below its priority is on the line. Nor is
@@ -164,14 +211,9 @@ isn't from 0 to 2^56. Both are checked on every call, whatever functions you pas
 
 Where the proofs stop:
 - They say nothing about whether `split` finds the right characters, or `measure` the right widths.
-  The example's functions know nothing of escape sequences, tabs or newlines, so a cut can break a
-  colour code, a tab counts as no width, and a newline stays in the line.
-- They only see a space where `split` returns one as a character by itself, and only look at the one
-  character next to the ellipsis. So you may still see a space there if it carries an accent, or if
-  an invisible character, such as a direction mark, comes between the two.
-- Widths are those of each text's own characters. If characters merge once they're side by side, as a
-  bare accent does with the separator before it, the line may be displayed at another width, even one
-  that's over `width`. That can happen on either side of a separator or an ellipsis.
+- They only see a space where `split` returns one as a character by itself. So you may still see one
+  beside an ellipsis if it carries an accent, or if a tab that you measure as no width comes between.
+- The finished line isn't measured again, so they don't see characters that merge.
 
 Only tested, by examples and against a plain model, on generated lines for a terminal and in generated
 proportional fonts:
@@ -182,6 +224,13 @@ proportional fonts:
 - how a cut in the middle divides its room, step by step
 - which of two equally wide wordings is shown whole
 
+Only tested, by examples and by comparing generated lines:
+- that in a text or wording with line breaks, each becomes exactly one space and the rest is kept, and
+  that such a segment keeps all of its wordings
+- that the line is exactly the same with an empty wording as without it, and if it's too long, with an
+  empty segment as without it
+
 That the time doesn't grow with the square of the input is only tested, on one very long text, on
-very long runs of spaces and on very many segments, even if all their priorities and keep priorities
-differ. It does grow with the ellipsis's length times the number of wordings that may be cut.
+very long runs of spaces, invisible characters or line breaks, and on very many segments, even if all
+their priorities and keep priorities differ. It does grow with the ellipsis's length times the number
+of wordings that may be cut.

@@ -140,7 +140,7 @@ fn is_invisible(character: Character) -> Bool {
   character.width == 0 and not is_space(character) and character.text != "\t"
 }
 
-// Whether the character, unlike an invisible one, can stand between a space and the ellipsis.
+// A gap is a space and any spaces or invisible characters beyond it. A side can't stop in one.
 fn ends_gap(character: Character) -> Bool {
   not is_space(character) and not is_invisible(character)
 }
