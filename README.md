@@ -183,8 +183,8 @@ been replaced, and an empty wording isn't one:
 - It consists of whole characters, which `split` found in the texts that you gave.
 - Their widths, with separators and ellipses, add up to no more than `width`. If that's negative, the
   line is empty.
-- It has no line break, if the separator and the ellipsis have none. A text or wording that had none
-  isn't changed on the way.
+- It has no line break, if the separator and the ellipsis have none. Each one in a text or wording
+  becomes exactly one space, nothing else changes, and a segment keeps each wording that isn't empty.
 - A line that already fits is exactly its segments' texts, joined by the separator.
 - A line that's too long has none of its empty segments, and the points below are about the others.
 - The surviving segments keep their order, with one separator between each pair.
@@ -225,8 +225,6 @@ proportional fonts:
 - which of two equally wide wordings is shown whole
 
 Only tested, by examples and by comparing generated lines:
-- that in a text or wording with line breaks, each becomes exactly one space and the rest is kept, and
-  that such a segment keeps all of its wordings
 - that the line is exactly the same with an empty wording as without it, and if it's too long, with an
   empty segment as without it
 

@@ -201,6 +201,12 @@ spec fn Segment.is_one_line(self) -> Bool {
 
 // Returns the segment as it's fitted, with spaces for its line breaks and no empty wordings.
 fn Segment.tidied(self) -> Segment {
+  // The claims on `fit` call this function, so these have to say exactly what it returns.
+  spec wordings = @shorter.filter(wording => not wording.is_empty())
+  claim breaks.has_spaces_for_breaks(result.text, @text)
+  claim result.shorter.size == wordings.size
+    and every at, wording in wordings { breaks.has_spaces_for_breaks(result.shorter[at], wording) }
+
   claim result.is_one_line()
   claim result.text.is_empty() == @text.is_empty()
   claim every wording in result.shorter { not wording.is_empty() }
