@@ -2,7 +2,7 @@
 
 pub module
 
-part proofs/fitline
+part measuring, proofs/fitline
 
 import ./breaks { is_one_line }
 import ./cuts
@@ -45,18 +45,10 @@ pub fn fit(
   separator: Str = " ",
   ellipsis: Str = "…",
 ) -> Text {
-  spec given = segments.map(segment => segment.tidied())
+  spec given = segments.map(segment => segment.without_breaks_or_empty_wordings())
 
   // The line is whole characters from the texts that were given, and they aren't too wide together.
-  claim any characters: List<Str> {
-    result == characters.flat_map(character => character.bytes)
-      and characters.sum(character => measure(character)) <= max(width, 0)
-      and every character in characters {
-        split(separator).has(character)
-          or split(ellipsis).has(character)
-          or any segment in given { segment.has_character(character, split) }
-      }
-  }
+  claim is_whole_characters_within(result, given, width, split, measure, separator, ellipsis)
 
   // Texts and wordings never put a line break in the line.
   claim if is_one_line(separator) and is_one_line(ellipsis) { is_one_line(result) }
@@ -80,53 +72,17 @@ pub fn fit(
 
   between = Phrase.measured(separator, split, measure)
   mark = Phrase.measured(ellipsis, split, measure)
-  tidy = segments.map(segment => segment.tidied())
-  measured = measure_all(tidy, mark, split, measure)
-
-  // The layout finds that the line fits exactly when the claim does.
-  prove measured.sum(forms => forms.full.width + between.width)
-    == tidy.sum(segment => width_of(segment.text, split, measure) + gap)
-  proof phrase.joining_all(
-    measured.map(forms => some(forms.full)),
-    between,
-    tidy.map(segment => segment.text),
+  measured = measure_all(
+    segments.map(segment => segment.without_breaks_or_empty_wordings()),
+    mark,
+    split,
+    measure,
   )
+  proof full_forms_match_texts(given, measured, between, mark, split, measure)
+  proof characters_come_from_texts(given, measured, mark, split, measure)
 
-  prove are_measured_as(tidy, measured, ellipsis, split, measure)
-  prove every segment in tidy { segment.is_one_line() }
   line = layout.line(measured, width, between)
-
-  // These steps carry the line's claims from measured Characters back to the caller's texts.
-  spec pieces = line.characters.map(character => character.text)
-  prove every character in line.characters {
-    between.characters.has(character)
-      or mark.characters.has(character)
-      or any segment in tidy { segment.gives(character, split, measure) }
-  }
-
-  prove every character in line.characters { character.width == measure(character.text) }
-  prove if is_one_line(separator) and is_one_line(ellipsis) {
-    every character in line.characters { is_one_line(character.text) }
-  }
-
-  proof phrase.breaks_are_in_characters(line.characters)
-
-  // `pieces` is the list that the claim says exists. A proof for a caller's own `split` and
-  // `measure` needs each of its three properties spelled out.
-  prove pieces.sum(character => measure(character)) == line.width
-  prove every character in pieces {
-    split(separator).has(character)
-      or split(ellipsis).has(character)
-      or any segment in tidy { segment.has_character(character, split) }
-  }
-
-  proof flat_map_same(
-    pieces,
-    character => character.bytes,
-    line.characters,
-    character => character.text.bytes,
-  )
-
+  proof line_is_whole_characters(line, given, width, split, measure, separator, ellipsis)
   line.text()
 }
 
@@ -141,30 +97,46 @@ pub spec fn is_fitted(
   separator: Str,
   ellipsis: Str,
 ) -> Bool {
+  given = segments.map(segment => segment.without_breaks_or_empty_wordings())
   any between: Phrase {
-    between.is_measured(separator, split, measure) and any measured: List<Forms> {
-      are_measured_as(segments.map(segment => segment.tidied()), measured, ellipsis, split, measure)
-        and any parts: List<Phrase?> {
-          rules.are_kept(
-            parts,
-            rules.contenders(measured, width, between.width),
-            width,
-            between.width,
-          ) and line == phrase.joined(parts, between).flat_map(character => character.text.bytes)
-        }
+    between.is_measured(separator, split, measure) and any mark: Phrase {
+      mark.is_measured(ellipsis, split, measure) and any measured: List<Forms> {
+        measured.size == given.size
+          and (every at, segment in given {
+            segment.is_measured_as(measured[at], mark, split, measure)
+          })
+          and any parts: List<Phrase?> {
+            rules.are_kept(
+              parts,
+              rules.contenders(measured, width, between.width),
+              width,
+              between.width,
+            ) and line == phrase.joined(parts, between).flat_map(character => character.text.bytes)
+          }
+      }
     }
   }
 }
 
-spec fn are_measured_as(
+// Whether `line` is made of characters that `split` finds in the segments, the separator or the
+// ellipsis, and their widths add up to no more than `width`.
+spec fn is_whole_characters_within(
+  line: [u8],
   segments: [Segment],
-  measured: [Forms],
-  ellipsis: Str,
+  width: Int,
   split: fn(Str) -> List<Str>,
   measure: fn(Str) -> Size,
+  separator: Str,
+  ellipsis: Str,
 ) -> Bool {
-  measured.size == segments.size and every at, segment in segments {
-    segment.is_measured_as(measured[at], ellipsis, split, measure)
+  any characters: List<Str> {
+    line == characters.flat_map(character => character.bytes)
+      and characters.sum(character => measure(character)) <= max(width, 0)
+      and every character in characters {
+        split(separator).has(character)
+          or split(ellipsis).has(character)
+          or any segment in segments { segment.is_source_of(character, split) }
+      }
   }
 }
 
@@ -172,7 +144,7 @@ spec fn are_measured_as(
 spec fn Segment.is_measured_as(
   self,
   forms: Forms,
-  ellipsis: Str,
+  ellipsis: Phrase,
   split: fn(Str) -> List<Str>,
   measure: fn(Str) -> Size,
 ) -> Bool {
@@ -181,7 +153,7 @@ spec fn Segment.is_measured_as(
       == (if @keep_priority is some(keep) and keep > @priority { keep } else { @priority })
     and forms.cut == @cut
     and forms.minimum == (if @minimum < 1 { 1 } else { @minimum })
-    and forms.ellipsis.is_measured(ellipsis, split, measure)
+    and identical(forms.ellipsis, ellipsis)
     and forms.full.is_measured(@text, split, measure)
     and forms.shorter.size == @shorter.size
     and every at, wording in @shorter { forms.shorter[at].is_measured(wording, split, measure) }
@@ -191,94 +163,11 @@ spec fn width_of(text: Str, split: fn(Str) -> List<Str>, measure: fn(Str) -> Siz
   split(text).sum(character => measure(character))
 }
 
-spec fn Segment.has_character(self, character: Str, split: fn(Str) -> List<Str>) -> Bool {
+// Whether `split` finds the character in this segment's text, or in one of its wordings.
+spec fn Segment.is_source_of(self, character: Str, split: fn(Str) -> List<Str>) -> Bool {
   split(@text).has(character) or any wording in @shorter { split(wording).has(character) }
 }
 
 spec fn Segment.is_one_line(self) -> Bool {
   is_one_line(@text) and every wording in @shorter { is_one_line(wording) }
-}
-
-// Returns the segment as it's fitted, with spaces for its line breaks and no empty wordings.
-fn Segment.tidied(self) -> Segment {
-  // The claims on `fit` call this function, so these have to say exactly what it returns.
-  spec wordings = @shorter.filter(wording => not wording.is_empty())
-  claim breaks.has_spaces_for_breaks(result.text, @text)
-  claim result.shorter.size == wordings.size
-    and every at, wording in wordings { breaks.has_spaces_for_breaks(result.shorter[at], wording) }
-
-  claim result.is_one_line()
-  claim result.text.is_empty() == @text.is_empty()
-  claim every wording in result.shorter { not wording.is_empty() }
-
-  // Nothing else changes.
-  claim identical(self, Segment { ..result, text: @text, shorter: @shorter })
-  claim if @is_one_line() {
-    result.text == @text and result.shorter == @shorter.filter(wording => not wording.is_empty())
-  }
-
-  Segment {
-    ..self,
-    text: breaks.as_spaces(@text),
-    shorter: @shorter.filter_map(wording => if wording.is_empty() {
-      none
-    } else {
-      breaks.as_spaces(wording)
-    }),
-  }
-}
-
-fn measure_all(
-  segments: [Segment],
-  ellipsis: Phrase,
-  split: fn(Str) -> List<Str>,
-  measure: fn(Str) -> Size,
-) -> List<Forms> {
-  claim result.size == segments.size
-  claim every at, segment in segments { segment.has_forms(result[at], ellipsis, split, measure) }
-
-  // This and the loop in `forms` aren't a `map`, since the proof would then fail for a `split` such
-  // as the one in demo/terminal.stet.
-  var measured = List<Forms>()
-  measured.reserve(segments.size)
-  for at, segment in segments {
-    invariant measured.size == at
-    invariant every done in 0..at {
-      segments[done].has_forms(measured[done], ellipsis, split, measure)
-    }
-
-    measured.push(segment.forms(ellipsis, split, measure))
-  }
-
-  measured
-}
-
-fn Segment.forms(
-  self,
-  ellipsis: Phrase,
-  split: fn(Str) -> List<Str>,
-  measure: fn(Str) -> Size,
-) -> Forms {
-  claim @has_forms(result, ellipsis, split, measure)
-
-  var shorter = List<Phrase>()
-  for at, wording in @shorter {
-    invariant shorter.size == at
-    invariant every done in 0..at { shorter[done].is_measured(@shorter[done], split, measure) }
-    invariant every done in 0..at {
-      every character in shorter[done].characters { @gives(character, split, measure) }
-    }
-
-    shorter.push(Phrase.measured(wording, split, measure))
-  }
-
-  Forms {
-    priority: @priority,
-    keep_priority: max(@keep_priority else @priority, @priority),
-    full: Phrase.measured(@text, split, measure),
-    shorter,
-    cut: @cut,
-    minimum: max(@minimum, 1),
-    ellipsis,
-  }
 }
