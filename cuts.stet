@@ -15,7 +15,7 @@ pub type Minimum = Int where it >= 1
 type Cut { head: Int, tail: Int }
 
 // A side grows by one character. If that's a space, it also takes everything up to and including
-// the next that ends a gap. `to` is where that puts the side's edge, and `width` is what it adds.
+// the next solid character. `to` is where that puts the side's edge, and `width` is what it adds.
 type Step { to: Int, width: TextWidth }
 
 // Keeps as little as a cut may, or returns none if the phrase is too short to cut.
@@ -109,23 +109,23 @@ pub fn widest_within(
   cut.apply(phrase, place, ellipsis)
 }
 
-// If nothing ends a gap, the step goes to the phrase's end, so no cut can take it.
+// If nothing solid follows a space, the step goes to the phrase's end, so no cut can take it.
 fn step_after(characters: [Character], head: Int) -> Step {
   require 0 <= head < characters.size
   claim is_head_step(result, characters, head)
 
-  last = if is_space(characters[head]) { characters[head..].find_where(ends_gap) } else { 0 }
+  last = if is_space(characters[head]) { characters[head..].find_where(is_solid) } else { 0 }
   to = if last is some(offset) { head + offset + 1 } else { characters.size }
   Step { to, width: total_width(characters[head..to]) }
 }
 
-// If nothing ends a gap, the step goes to the phrase's start, so no cut can take it.
+// If nothing solid precedes a space, the step goes to the phrase's start, so no cut can take it.
 fn step_before(characters: [Character], tail: Int) -> Step {
   require 0 < tail <= characters.size
   claim is_tail_step(result, characters, tail)
 
   to = if is_space(characters[tail - 1]) {
-    characters[..tail].find_last_where(ends_gap) else 0
+    characters[..tail].find_last_where(is_solid) else 0
   } else {
     tail - 1
   }
@@ -140,8 +140,8 @@ fn is_invisible(character: Character) -> Bool {
   character.width == 0 and not is_space(character) and character.text != "\t"
 }
 
-// A gap is a space and any spaces or invisible characters beyond it. A side can't stop in one.
-fn ends_gap(character: Character) -> Bool {
+// Only a solid character can keep a space away from the ellipsis.
+fn is_solid(character: Character) -> Bool {
   not is_space(character) and not is_invisible(character)
 }
 
@@ -173,10 +173,10 @@ fn shortest_head(characters: [Character], minimum: Minimum) -> Int? {
     if can_keep_head(characters, other, minimum) { result is some(head) and head <= other }
   }
 
-  var seen = 0
+  var with_width = 0
   for at, character in characters {
-    if character.width > 0 { seen += 1 }
-    if seen >= minimum and ends_gap(character) { return at + 1 }
+    if character.width > 0 { with_width += 1 }
+    if with_width >= minimum and is_solid(character) { return at + 1 }
   }
 
   none
@@ -189,10 +189,10 @@ fn shortest_tail(characters: [Character], minimum: Minimum) -> Int? {
     if can_keep_tail(characters, other, minimum) { result is some(tail) and other <= tail }
   }
 
-  var seen = 0
+  var with_width = 0
   for at, character in reverse characters {
-    if character.width > 0 { seen += 1 }
-    if seen >= minimum and ends_gap(character) { return at }
+    if character.width > 0 { with_width += 1 }
+    if with_width >= minimum and is_solid(character) { return at }
   }
 
   none
@@ -208,7 +208,7 @@ fn Cut.apply(self, phrase: Phrase, place: Place, ellipsis: Phrase) -> Phrase {
   proof filter_same(
     characters[@head..@tail],
     each => is_invisible(each),
-    each => cannot_be_seen(each),
+    each => spec_is_invisible(each),
   )
   var shown = List<Character>()
   shown.reserve(@head + ellipsis.characters.size + characters.size - @tail)
@@ -229,8 +229,8 @@ pub spec fn is_cut(
   ellipsis: Phrase,
 ) -> Bool {
   // No cut loses a colour code or a direction mark, or changes their order.
-  claim if result and invisible(ellipsis.characters).size == 0 {
-    invisible(form.characters) == invisible(whole.characters)
+  claim if result and invisible_characters(ellipsis.characters).size == 0 {
+    invisible_characters(form.characters) == invisible_characters(whole.characters)
   }
 
   size = whole.characters.size
@@ -261,13 +261,13 @@ spec fn spliced(
       + ellipsis.width
       + characters[tail..].sum(each => each.width)
   claim every each in result { characters.has(each) or ellipsis.characters.has(each) }
-  claim if invisible(ellipsis.characters).size == 0 {
-    invisible(result) == invisible(characters)
+  claim if invisible_characters(ellipsis.characters).size == 0 {
+    invisible_characters(result) == invisible_characters(characters)
   } by {
     invisible_in_three(characters, head, tail)
   }
 
-  marks = invisible(whole.characters[head..tail])
+  marks = invisible_characters(whole.characters[head..tail])
   between = if place == :start { marks + ellipsis.characters } else { ellipsis.characters + marks }
   whole.characters[..head] + between + whole.characters[tail..]
 }
@@ -282,38 +282,41 @@ spec fn can_cut(whole: Phrase, place: Place, minimum: Int, head: Int, tail: Int)
     and (if place == :end { tail == size } else { can_keep_tail(whole.characters, tail, minimum) })
 }
 
-// These don't call `is_space` or `is_invisible`, so that a slip there can't change what's claimed.
 spec fn can_keep_head(characters: [Character], head: Int, minimum: Int) -> Bool {
-  0 < head <= characters.size and visible(characters[..head]) >= minimum and any last in 0..head {
-    is_solid(characters[last]) and every at in last + 1..head { cannot_be_seen(characters[at]) }
-  }
+  0 < head <= characters.size
+    and count_with_width(characters[..head]) >= minimum
+    and any last in 0..head {
+      spec_is_solid(characters[last])
+        and every at in last + 1..head { spec_is_invisible(characters[at]) }
+    }
 }
 
 spec fn can_keep_tail(characters: [Character], tail: Int, minimum: Int) -> Bool {
   0 <= tail < characters.size
-    and visible(characters[tail..]) >= minimum
+    and count_with_width(characters[tail..]) >= minimum
     and any first in tail..characters.size {
-      is_solid(characters[first]) and every at in tail..first { cannot_be_seen(characters[at]) }
+      spec_is_solid(characters[first])
+        and every at in tail..first { spec_is_invisible(characters[at]) }
     }
 }
 
-// Whether the character is neither a space nor invisible.
-spec fn is_solid(character: Character) -> Bool {
-  character.text != " " and not cannot_be_seen(character)
-}
-
-// How many of the characters have some width.
-spec fn visible(characters: [Character]) -> Int {
+// What a minimum counts. A space or a tab with no width isn't counted, though it isn't invisible.
+spec fn count_with_width(characters: [Character]) -> Int {
   characters.count(character => character.width > 0)
 }
 
-// The characters that have no width, other than spaces and tabs.
-spec fn invisible(characters: [Character]) -> [Character] {
+spec fn invisible_characters(characters: [Character]) -> [Character] {
   claim result.sum(character => character.width) == 0
 
-  characters.filter(character => cannot_be_seen(character))
+  characters.filter(character => spec_is_invisible(character))
 }
 
-spec fn cannot_be_seen(character: Character) -> Bool {
+// The claims' own version of `is_invisible`, so that a slip there can't change what's claimed.
+spec fn spec_is_invisible(character: Character) -> Bool {
   character.width == 0 and character.text != " " and character.text != "\t"
+}
+
+// The claims' own version of `is_solid`, so that a slip there can't change what's claimed.
+spec fn spec_is_solid(character: Character) -> Bool {
+  character.text != " " and not spec_is_invisible(character)
 }

@@ -34,8 +34,8 @@ proof fn keeping_less_is_narrower(whole: Phrase, cut: Cut) {
 spec fn is_head_step(step: Step, characters: [Character], head: Int) -> Bool {
   0 <= head < step.to <= characters.size
     and (if characters[head].text == " " {
-      (every at in head..step.to - 1 { not is_solid(characters[at]) })
-        and (step.to == characters.size or is_solid(characters[step.to - 1]))
+      (every at in head..step.to - 1 { not spec_is_solid(characters[at]) })
+        and (step.to == characters.size or spec_is_solid(characters[step.to - 1]))
     } else {
       step.to == head + 1
     })
@@ -47,8 +47,8 @@ spec fn is_head_step(step: Step, characters: [Character], head: Int) -> Bool {
 spec fn is_tail_step(step: Step, characters: [Character], tail: Int) -> Bool {
   0 <= step.to < tail <= characters.size
     and (if characters[tail - 1].text == " " {
-      (every at in step.to + 1..tail { not is_solid(characters[at]) })
-        and (step.to == 0 or is_solid(characters[step.to]))
+      (every at in step.to + 1..tail { not spec_is_solid(characters[at]) })
+        and (step.to == 0 or spec_is_solid(characters[step.to]))
     } else {
       step.to == tail - 1
     })
@@ -58,9 +58,9 @@ spec fn is_tail_step(step: Step, characters: [Character], tail: Int) -> Bool {
 proof fn invisible_in_three(characters: [Character], head: Int, tail: Int) {
   require 0 <= head < tail <= characters.size
 
-  spec marks = invisible(characters[head..tail])
+  spec marks = invisible_characters(characters[head..tail])
 
-  claim invisible(characters)
-    == invisible(characters[..head]) + marks + invisible(characters[tail..])
-  claim invisible(marks) == marks
+  claim invisible_characters(characters)
+    == invisible_characters(characters[..head]) + marks + invisible_characters(characters[tail..])
+  claim invisible_characters(marks) == marks
 }
