@@ -2,6 +2,7 @@
 // that a terminal doesn't show as letters.
 import fitline { Place, Segment, fit }
 import /demo/terminal { characters }
+import ./helpers { Symbol, text_of }
 
 table Piece | text: Str    | is_invisible: Bool {
   letter    | "a"          | false
@@ -13,9 +14,13 @@ table Piece | text: Str    | is_invisible: Bool {
   mark      | "\u{200e}"   | true
 }
 
-type Word = List<Piece> where it.size <= 10
+Piece is Symbol {
+  fn spelling(self) -> Str { @text }
+}
 
-fn text_of(pieces: [Piece]) -> Text { pieces.map(piece => piece.text).join("") }
+type Word = List<Piece> where it.size <= 10
+type Item = helpers.Item<Word>
+type Items = List<Item> where it.size <= 4
 
 fn is_invisible(character: Str) -> Bool {
   Piece.all.any(piece => piece.is_invisible and piece.text == character)
@@ -79,20 +84,6 @@ test "no line has a line break, and each is fitted as a space" (text: Picks, wor
   expect found == lines([by_hand, by_hand], 17, 1)
 }
 
-type Rank = Int where 0 <= it <= 2
-data Item { text: Word, shorter: List<Word>, priority: Rank, keep_priority: Rank?, cut: Place? }
-type Items = List<Item> where it.size <= 4
-
-fn Item.segment(self) -> Segment {
-  Segment {
-    text: text_of(@text),
-    shorter: @shorter.map(word => text_of(word)),
-    priority: @priority,
-    keep_priority: @keep_priority,
-    cut: @cut,
-  }
-}
-
 // The width of the whole line, when a space or a tab is one column.
 fn full_width(segments: [Segment]) -> Int {
   characters(segments.map(segment => segment.text).join(" ").replace("\t", " "))
@@ -100,8 +91,8 @@ fn full_width(segments: [Segment]) -> Int {
 }
 
 test "an empty segment makes no difference to a line that's too long" (items: Items, extra: Item) {
-  others = items.map(item => item.segment()).filter(segment => not segment.text.is_empty())
-  empties = List.filled(each(1, 2), Segment { ..extra.segment(), text: "" })
+  others = items.map(item => item.segment(text_of)).filter(segment => not segment.text.is_empty())
+  empties = List.filled(each(1, 2), Segment { ..extra.segment(text_of), text: "" })
   for at in 0..=others.size {
     segments = others[..at] + empties + others[at..]
     too_little = full_width(segments) - 1
@@ -110,7 +101,7 @@ test "an empty segment makes no difference to a line that's too long" (items: It
 }
 
 test "an empty wording makes no difference to any line" (items: Items) {
-  listed = items.map(item => item.segment())
+  listed = items.map(item => item.segment(text_of))
   without = listed.map(segment => Segment {
     ..segment,
     shorter: segment.shorter.filter(wording => not wording.is_empty()),

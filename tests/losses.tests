@@ -1,7 +1,7 @@
 // Checks that nothing is lost needlessly, by listing every form that the caller offered. Unlike the
 // model, this has no idea how a form is chosen, so it can't share a mistake in that.
-import fitline { Place, Segment, fit }
-import unicode
+import fitline { Segment, fit }
+import ./helpers { Symbol, graphemes, text_of }
 
 table Letter | text: Str | width: Size {
   invisible  | "_"       | 0
@@ -11,43 +11,41 @@ table Letter | text: Str | width: Size {
   space      | " "       | 1
 }
 
+Letter is Symbol {
+  fn spelling(self) -> Str { @text }
+}
+
 type Word = List<Letter> where it.size <= 6
 type Mark = List<Letter> where it.size <= 2
-type Minimum = Int where 0 <= it <= 3
-data Item { text: Word, shorter: List<Word>, cut: Place?, minimum: Minimum }
+type Item = helpers.Item<Word>
 
-fn text_of(letters: [Letter]) -> Text { letters.map(letter => letter.text).join("") }
 fn width_of(letters: [Letter]) -> Int { letters.sum(letter => letter.width) }
-fn characters(text: Str) -> List<Str> { unicode.graphemes(text).list() }
 
 fn measure(character: Str) -> Size {
   (Letter.all.first_where(letter => letter.text == character) else panic("not a letter")).width
 }
 
-fn Item.segment(self) -> Segment {
-  Segment {
-    text: text_of(@text),
-    shorter: @shorter.map(word => text_of(word)),
-    cut: @cut,
-    minimum: @minimum,
-  }
-}
-
-fn Item.is_enough(self, side: [Letter]) -> Bool {
-  width_of(side) > 0 and side.count(letter => letter != :invisible) >= @minimum
+fn is_enough(item: Item, side: [Letter]) -> Bool {
+  width_of(side) > 0 and side.count(letter => letter != :invisible) >= item.minimum
 }
 
 // The text and each narrower wording, whole and cut in every way that the item allows.
-fn Item.forms(self, ellipsis: [Letter]) -> List<List<Letter>> {
+fn forms_of(item: Item, ellipsis: [Letter]) -> List<List<Letter>> {
   var forms = List<List<Letter>>()
-  narrower = @shorter.filter(word => not word.is_empty() and width_of(word) < width_of(@text))
-  for word in [@text].list() + narrower {
+  narrower =
+    item.shorter.filter(word => not word.is_empty() and width_of(word) < width_of(item.text))
+  for word in [item.text].list() + narrower {
     forms.push(word)
-    place = @cut else continue
+    place = item.cut else continue
     for head in 0..word.size {
       for tail in head + 1..=word.size {
-        is_head_right = if place == :start { head == 0 } else { @is_enough(word[..head]) }
-        is_tail_right = if place == :end { tail == word.size } else { @is_enough(word[tail..]) }
+        is_head_right = if place == :start { head == 0 } else { is_enough(item, word[..head]) }
+        is_tail_right = if place == :end {
+          tail == word.size
+        } else {
+          is_enough(item, word[tail..])
+        }
+
         has_stray_space = word[..head].last_where(letter => letter != :invisible) == :space
           or word[tail..].first_where(letter => letter != :invisible) == :space
         if has_stray_space { continue }
@@ -62,9 +60,9 @@ fn Item.forms(self, ellipsis: [Letter]) -> List<List<Letter>> {
 }
 
 test "a lone segment is shown whenever any of its forms fits" (item: Item, ellipsis: Mark) {
-  forms = item.forms(ellipsis)
+  forms = forms_of(item, ellipsis)
   for width in 0..=width_of(item.text) {
-    line = fit([item.segment()], width, characters, measure, "", text_of(ellipsis))
+    line = fit([item.segment(text_of)], width, graphemes, measure, "", text_of(ellipsis))
     fitting = forms.filter(form => width_of(form) <= width).map(form => text_of(form))
     expect if fitting.is_empty() { line == "" } else { fitting.has(line) }
   }
@@ -72,9 +70,10 @@ test "a lone segment is shown whenever any of its forms fits" (item: Item, ellip
 
 test "no space is beside an ellipsis, and a wording that fits exactly is shown whole" (item: Item) {
   for width in 0..=width_of(item.text) {
-    line = fit([item.segment()], width, characters, c => if c == "…" { 1 } else { measure(c) })
+    line =
+      fit([item.segment(text_of)], width, graphemes, c => if c == "…" { 1 } else { measure(c) })
     expect not line.contains(" …") and not line.contains("… ")
-    wordings = Item { ..item, cut: none }.forms([])
+    wordings = forms_of(Item { ..item, cut: none }, [])
     if wordings.first_where(wording => width_of(wording) == width) is some(exact) {
       expect line == text_of(exact)
     }
@@ -84,9 +83,9 @@ test "no space is beside an ellipsis, and a wording that fits exactly is shown w
 // Fits the items as equals, with a separator that takes no room, and returns those that survive.
 fn survivors(items: [Item], width: Int, ellipsis: [Letter]) -> List<Text> {
   line = fit(
-    items.map(item => item.segment()),
+    items.map(item => Segment { ..item.segment(text_of), priority: 0, keep_priority: none }),
     width,
-    characters,
+    graphemes,
     character => if character == "|" { 0 } else { measure(character) },
     "|",
     text_of(ellipsis),
@@ -102,7 +101,7 @@ fn contenders(items: [Item], width: Int) -> List<Item> {
 }
 
 fn least_room(items: [Item], ellipsis: [Letter]) -> Int {
-  items.sum(item => item.forms(ellipsis).map(form => width_of(form)).sorted()[0])
+  items.sum(item => forms_of(item, ellipsis).map(form => width_of(form)).sorted()[0])
 }
 
 test "equals all survive if their narrowest forms fit together" (items: [Item; 3], ellipsis: Mark) {
@@ -115,10 +114,10 @@ test "the room that equals leave is too little for any of them to show a wider w
   ellipsis: Mark,
 ) {
   for width in least_room(items, ellipsis)..=items.sum(item => width_of(item.text)) {
-    shown = survivors(items, width, ellipsis).map(part => characters(part).sum(measure))
+    shown = survivors(items, width, ellipsis).map(part => graphemes(part).sum(measure))
     spare = width - shown.sum()
     for at, item in contenders(items, width) {
-      wordings = Item { ..item, cut: none }.forms(ellipsis)
+      wordings = forms_of(Item { ..item, cut: none }, ellipsis)
       expect not wordings.any(wording => shown[at] < width_of(wording) <= shown[at] + spare)
     }
   }

@@ -1,7 +1,8 @@
 // Compares the package with a slow, plain model of its rules, on generated lines. The model works
 // on lists of glyphs with known widths, and calls nothing in the package.
-import fitline { Place, Segment, fit }
+import fitline { Place, fit }
 import unicode
+import ./helpers { Minimum, Symbol, graphemes, text_of }
 
 table Glyph | text: Str  | width: Int {
   a         | "a"        | 1
@@ -14,10 +15,12 @@ table Glyph | text: Str  | width: Int {
   space     | " "        | 1
 }
 
+Glyph is Symbol {
+  fn spelling(self) -> Str { @text }
+}
+
 type Glyphs = List<Glyph>
-type Rank = Int where 0 <= it <= 2  // With only three, ties are common.
-type KeepRank = Int where -1 <= it <= 4
-type Minimum = Int where -1 <= it <= 4
+type Item = helpers.Item<Glyphs>
 type Word = List<Glyph> where it.size <= 16
 type Mark = List<Glyph> where it.size <= 3
 
@@ -26,20 +29,8 @@ type Mark = List<Glyph> where it.size <= 3
 type Dots = Int where 0 <= it <= 12 or (1 << 40) <= it <= (1 << 40) + 12
 type Font = [Dots; 8]
 
-data Item {
-  text: Glyphs,
-  priority: Rank,
-  keep_priority: KeepRank? = none,
-  shorter: List<Glyphs>,
-  cut: Place?,
-  minimum: Minimum = 1,
-}
-
 // With no font, the line is for a terminal.
 data Line { items: List<Item>, separator: Mark, ellipsis: Mark, font: Font? = none }
-
-fn text_of(glyphs: [Glyph]) -> Text { glyphs.map(glyph => glyph.text).join("") }
-fn characters(text: Str) -> List<Str> { unicode.graphemes(text).list() }
 
 fn Line.width_of(self, glyphs: [Glyph]) -> Int {
   glyphs.sum(glyph => if @font is some(font) { font[Int(glyph)] } else { glyph.width })
@@ -51,19 +42,10 @@ fn Line.measure(self, character: Str) -> Size {
 }
 
 fn Line.fitted(self, width: Int) -> Text {
-  segments = @items.map(item => Segment {
-    text: text_of(item.text),
-    priority: item.priority,
-    keep_priority: item.keep_priority,
-    shorter: item.shorter.map(text_of),
-    cut: item.cut,
-    minimum: item.minimum,
-  })
-
   fit(
-    segments,
+    @items.map(item => item.segment(text_of)),
     width,
-    characters,
+    graphemes,
     character => @measure(character),
     text_of(@separator),
     text_of(@ellipsis),
@@ -152,15 +134,15 @@ fn Line.narrowest(self, item: Item) -> Glyphs {
   form
 }
 
-fn Item.keep(self) -> Int {
-  if @keep_priority is some(keep) and keep > @priority { keep } else { @priority }
+fn keep_of(item: Item) -> Int {
+  if item.keep_priority is some(keep) and keep > item.priority { keep } else { item.priority }
 }
 
 // The items that have to be on the line at this level.
 fn Line.above(self, level: Int) -> List<Glyphs?> {
   @items.map(item => if item.priority > level {
     some(item.text)
-  } else if item.keep() > level {
+  } else if keep_of(item) > level {
     some(@narrowest(item))
   } else {
     none
@@ -179,7 +161,7 @@ fn Line.modeled(self, width: Int) -> Glyphs {
 
   var parts = @above(level)
   for at, item in @items {
-    if item.keep() != level { continue }
+    if keep_of(item) != level { continue }
     parts[at] = @narrowest(item)
     if @spare(parts, width) < 0 { parts[at] = none }
   }
@@ -286,8 +268,8 @@ test "the returned text, measured afresh, is whole glyphs and isn't too wide" (
   for line in drawn.variants(font) {
     width = line.width_for(pick)
     fitted = line.fitted(width)
-    expect characters(fitted).all(each => Glyph.all.any(glyph => glyph.text == each))
-    expect fitted.is_empty() or characters(fitted).sum(each => line.measure(each)) <= width
+    expect graphemes(fitted).all(each => Glyph.all.any(glyph => glyph.text == each))
+    expect fitted.is_empty() or graphemes(fitted).sum(each => line.measure(each)) <= width
   }
 }
 

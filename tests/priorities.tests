@@ -1,7 +1,7 @@
 // Checks who loses what when keep priorities are given, from the line alone. Unlike the model, this
 // knows nothing about levels, so it can't share a mistake in finding one.
 import fitline { Segment, fit }
-import unicode
+import ./helpers { graphemes }
 
 type Rank = Int where 0 <= it <= 3
 type Length = Int where 1 <= it <= 6
@@ -24,7 +24,7 @@ fn shown(items: [Item; 4], width: Int) -> List<Int> {
     minimum: items[at].minimum,
   })
 
-  line = fit(segments, width, text => unicode.graphemes(text).list(), _ => 1, ellipsis: "")
+  line = fit(segments, width, graphemes, _ => 1, ellipsis: "")
   letters.map(letter => line.count(letter))
 }
 
