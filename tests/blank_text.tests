@@ -1,5 +1,5 @@
-// Checks what must never happen to a line, from the line alone. The texts are drawn from pieces
-// that a terminal doesn't show as letters.
+// Checks that blank text does no harm to a line: invisible characters, spaces, line breaks, and
+// empty texts and wordings. It goes by the line alone, and never works out what that should be.
 import fitline { Place, Segment, fit }
 import /demo/terminal { characters }
 import ./helpers { Symbol, text_of }
@@ -59,15 +59,15 @@ test "no space is seen beside an ellipsis" (text: Word, wording: Word) {
 }
 
 // Each line break, and the characters that are numbered just before and after them.
-const near_breaks = "\t\n\u{b}\u{c}\r\u{e}\u{84}\u{85}\u{86}\u{2027}\u{2028}\u{2029}\u{202a}a"
+const near_breaks: List<Char> =
+  "\t\n\u{b}\u{c}\r\u{e}\u{84}\u{85}\u{86}\u{2027}\u{2028}\u{2029}\u{202a}a".char_list()
+
 const line_breaks = "\n\u{b}\u{c}\r\u{85}\u{2028}\u{2029}"
 
-type Pick = Int where 0 <= it < 14
+type Pick = Int where 0 <= it < near_breaks.size
 type Picks = List<Pick> where it.size <= 8
 
-fn picked(picks: Picks) -> Text {
-  Text.from_chars(picks.map(pick => near_breaks.char_list()[pick]))
-}
+fn picked(picks: Picks) -> Text { Text.from_chars(picks.map(pick => near_breaks[pick])) }
 
 // The text with a space for each line break, as a caller would have had to write it.
 fn spaced(text: Str) -> Text {
