@@ -49,9 +49,9 @@ test "whatever is shown of a text has all of its invisible characters, in order"
   }
 }
 
-test "no space is seen beside an ellipsis" (text: Word, wording: Word) {
-  shorter: List<Text> = [text_of(wording)]
-  segment = Segment { text: text_of(text), shorter, cut: each(Place.all), minimum: each(1, 2) }
+test "no space is seen beside an ellipsis" (text: Word, wording: Word, several: List<Word>) {
+  shorter = each([wording].list(), several).map(text_of)
+  segment = Segment { text: text_of(text), shorter, cut: each(Place.all), minimum: each(0..4) }
   for line in lines([segment], 2 * text.size, each(0, 1)) {
     seen = characters(line).filter(character => not is_invisible(character)).join("")
     expect not seen.contains(" …") and not seen.contains("… ")

@@ -68,11 +68,10 @@ test "a lone segment is shown whenever any of its forms fits" (item: Item, ellip
   }
 }
 
-test "no space is beside an ellipsis, and a wording that fits exactly is shown whole" (item: Item) {
+test "a wording that fits exactly is shown whole" (item: Item) {
   for width in 0..=width_of(item.text) {
     line =
       fit([item.segment(text_of)], width, graphemes, c => if c == "…" { 1 } else { measure(c) })
-    expect not line.contains(" …") and not line.contains("… ")
     wordings = forms_of(Item { ..item, cut: none }, [])
     if wordings.first_where(wording => width_of(wording) == width) is some(exact) {
       expect line == text_of(exact)
