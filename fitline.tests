@@ -1,15 +1,8 @@
+// The basics of fitting a line. tests/examples has a file of examples for each further topic.
 import sim
 import tasks
-import unicode
-
-fn graphemes(text: Str) -> List<Str> { unicode.graphemes(text).list() }
-
-// Fits a line for a terminal.
-fn line(segments: [Segment], width: Int, separator: Str = " ", ellipsis: Str = "…") -> Text {
-  fit(segments, width, graphemes, unicode.display_width, separator, ellipsis)
-}
-
-fn plain(text: Str, priority: Int = 0) -> Segment { Segment { text, priority } }
+import /tests/helpers { graphemes }
+import /tests/examples/shorthand { cuttable, line, plain, shrinking, weekday }
 
 test "a line that fits comes back unchanged" {
   segments = [plain("one", 2), plain("two", 1), plain("three", 3)]
@@ -144,10 +137,6 @@ test "the largest widths are fitted without a panic" {
     == "{"a".repeat(63)}…{"a".repeat(63)}"
 }
 
-fn weekday(priority: Int = 0) -> Segment {
-  Segment { text: "Wednesday", priority, shorter: ["W", "Weds", "Wed"] }
-}
-
 test "the widest wording that fits is used, in whatever order they're listed" {
   expect [9, 8, 4, 3, 2, 1, 0].map(width => line([weekday()], width))
     == ["Wednesday", "Weds", "Weds", "Wed", "W", "W", ""]
@@ -172,160 +161,6 @@ test "a less important segment shrinks and is dropped before a more important on
 test "equals all shrink before one of them is dropped" {
   segments = [weekday(), Segment { text: "January", shorter: ["Jan"] }]
   expect line(segments, 5) == "W Jan" and line(segments, 4) == "Weds"
-}
-
-fn cuttable(text: Str, cut: Place) -> Segment { Segment { text, cut } }
-
-// The line at each width from `widest` down to 1.
-fn shrinking(segment: Segment, widest: Int) -> List<Text> {
-  List.filled_by(widest, less => line([segment], widest - less))
-}
-
-test "an ellipsis replaces the part that the segment names, and never stands alone" {
-  expect shrinking(cuttable("abcde", :start), 5) == ["abcde", "…cde", "…de", "…e", ""]
-  expect shrinking(cuttable("abcde", :middle), 5) == ["abcde", "ab…e", "a…e", "", ""]
-  expect shrinking(cuttable("abcde", :end), 5) == ["abcde", "abc…", "ab…", "a…", ""]
-}
-
-test "an accent stays with its letter, and a flag or a family stays whole" {
-  expect line([cuttable("re\u{301}sume\u{301}", :end)], 3) == "re\u{301}…"
-  expect line([cuttable("re\u{301}sume\u{301}", :start)], 2) == "…e\u{301}"
-  expect line([cuttable("🇫🇷🇩🇪🇯🇵", :start)], each(3, 4)) == "…🇯🇵"
-  family = "👩\u{200d}👩\u{200d}👧"
-  expect line([cuttable(family.repeat(3), :middle)], 5) == "{family}…{family}"
-}
-
-test "a wide character that doesn't fit leaves its room to the other side, or unused" {
-  expect line([cuttable("日本語です", :end)], each(5, 6)) == "日本…"
-  expect line([cuttable("a日本語xyz", :middle)], 4) == "a…yz"
-}
-
-test "a character with no width doesn't count as something to read" {
-  expect shrinking(cuttable("\u{200b}abc", :end), 2) == ["\u{200b}a…", ""]
-  expect shrinking(cuttable("abcd\u{200b}", :middle), 3) == ["a…d\u{200b}", "", ""]
-}
-
-test "right-to-left text keeps both of its marks when it's cut" {
-  expect line([cuttable("\u{202b}Olive Oil\u{202c}", :end)], 6) == "\u{202b}Olive…\u{202c}"
-  expect line([cuttable("\u{2068}Olive\u{2069} Oil", :start)], 6) == "\u{2068}…e\u{2069} Oil"
-}
-
-test "the cut of a wording keeps that wording's invisible characters" {
-  oil = Segment { text: "\u{202b}Olive Oil\u{202c}", shorter: ["\u{2068}Oil\u{2069}"], cut: :end }
-  expect line([oil], 2) == "\u{2068}O…\u{2069}"
-}
-
-test "a tab or a space isn't invisible, even if it has no width" {
-  expect line([cuttable("ab\tcd\tef", :end)], 2) == "a…"
-  expect fit([cuttable("ab cd", :end)], 2, graphemes, c => if c == " " { 0 } else { 1 }) == "a…"
-}
-
-test "the ellipsis is measured like any other text, and may be empty" {
-  segment = cuttable("abcdef", :end)
-  expect line([segment], 5, ellipsis: "...") == "ab..."
-  expect line([segment], 3, ellipsis: "...") == ""
-  expect line([segment], 3, ellipsis: "") == "abc"
-}
-
-test "a cut leaves no space beside its ellipsis" {
-  expect line([cuttable("ab cd ef", :end)], 4) == "ab…"
-  expect line([cuttable("ab cd ef", :start)], 4) == "…ef"
-  expect [8, 7, 6].map(width => line([cuttable("Extra Virgin Olive Oil", :end)], width))
-    == ["Extra V…", "Extra…", "Extra…"]
-  expect [6, 5, 4].map(width => line([cuttable("Extra Virgin Olive Oil", :start)], width))
-    == ["…e Oil", "…Oil", "…Oil"]
-}
-
-test "if a space and the character beyond it don't fit, the other side gets the room" {
-  expect [13, 12, 9].map(width => line([cuttable("Extra Virgin Olive Oil", :middle)], width))
-    == ["Extra V…e Oil", "Extra…ve Oil", "Extra…Oil"]
-}
-
-test "a run of spaces is kept with the character beyond it, or not at all" {
-  expect [10, 9, 7].map(width => line([cuttable("Total   12.50", :end)], width))
-    == ["Total   1…", "Total…", "Total…"]
-  expect line([cuttable("ab    cd", :middle)], each(5, 6, 7)) == "ab…cd"
-}
-
-test "the room that a space would have taken goes to an equal" {
-  segments = ["Olive Oil", "Strawberries"].map(text => Segment { text, priority: 1, cut: :end })
-  expect line(segments, 15) == "Olive… Strawbe…" and line(segments, 14) == "Olive… Strawb…"
-}
-
-test "the room that a space would have taken passes to the next priority" {
-  segments = [
-    Segment { text: "Olive Oil", priority: 2, keep_priority: 3, cut: :end },
-    Segment { text: "Tomatoes", priority: 1, keep_priority: 3, cut: :end },
-  ]
-
-  expect [11, 10, 9].map(width => line(segments, width))
-    == ["Olive O… T…", "Olive… To…", "Olive… T…"]
-}
-
-test "an ellipsis keeps its own spaces" {
-  oil = cuttable("Extra Virgin Olive Oil", :middle)
-  expect line([oil], 14, ellipsis: " … ") == "Extra … ve Oil"
-  expect line([oil], 11, ellipsis: " … ") == "Extra … Oil"
-}
-
-test "no space is left beside an empty ellipsis, or in the cut of a wording" {
-  expect line([cuttable("Olive Oil", :end)], 6, ellipsis: "") == "Olive"
-  expect line([cuttable("Olive Oil", :start)], 4, ellipsis: "") == "Oil"
-  expect line([Segment { text: "Extra Virgin Olive Oil", shorter: ["Olive Oil"], cut: :end }], 7)
-    == "Olive…"
-}
-
-test "a text or wording that's shown whole keeps its spaces" {
-  oil = Segment { text: "Olive Oil ", shorter: ["Oil "], cut: :end }
-  expect line([oil], 10) == "Olive Oil " and line([oil], 4) == "Oil "
-}
-
-test "a cut keeps the spaces at its text's far end, with the character beyond them" {
-  expect shrinking(cuttable("  abc", :end), 5) == ["  abc", "  a…", "", "", ""]
-  expect shrinking(cuttable("abc  ", :start), 5) == ["abc  ", "…c  ", "", "", ""]
-  expect shrinking(cuttable("    ", each(Place.all)), 4) == ["    ", "", "", ""]
-}
-
-test "a cut leaves no space beside its ellipsis, even across invisible characters" {
-  expect [8, 7, 6].map(width => line([cuttable("Olive \u{200e}Oil", :end)], width))
-    == ["Olive \u{200e}O…", "Olive…\u{200e}", "Olive…\u{200e}"]
-  expect line([cuttable("\u{2068}Olive\u{2069} Oil", :start)], 5) == "\u{2068}\u{2069}…Oil"
-  expect line([cuttable("ab \u{200e} cd \u{200f}ef", :middle)], 6) == "ab…\u{200e}\u{200f}ef"
-}
-
-test "a minimum that ends on a space isn't met by an invisible character after it" {
-  oil = Segment { text: "Olive \u{200e}Oil", cut: :end, minimum: 6 }
-  expect line([oil], 8) == "Olive \u{200e}O…" and line([oil], 7) == ""
-  mirrored = Segment { text: "Olive\u{200e} Oil", cut: :start, minimum: 4 }
-  expect line([mirrored], 6) == "…e\u{200e} Oil" and line([mirrored], 5) == ""
-}
-
-test "an invisible character that touches a kept letter stays on that side of the ellipsis" {
-  expect line([cuttable("Olive\u{200e} Oil", :end)], 7) == "Olive\u{200e}…"
-  expect line([cuttable("Olive \u{200e}Oil", :start)], 5) == "…\u{200e}Oil"
-}
-
-test "a tab with no width may come between a space and the ellipsis" {
-  expect line([cuttable("ab \tcd", :end)], 4) == "ab \t…"
-}
-
-test "only U+0020 by itself is a space" {
-  expect line([cuttable("500\u{a0}ml bottle", :end)], 5) == "500\u{a0}…"
-  other = each("\t", "\u{a0}", "\u{3000}", " \u{301}", "\u{200b}")
-  expect fit([cuttable("a {other}bcd", :end)], 4, graphemes, _ => 1) == "a {other}…"
-  expect fit([cuttable("abc{other} d", :start)], 4, graphemes, _ => 1) == "…{other} d"
-}
-
-test "a space counts towards the minimum, but a side can't stop on it" {
-  oil = Segment { text: "Olive Oil", cut: :end, minimum: each(6, 7) }
-  expect line([oil], 8) == "Olive O…" and line([oil], 7) == ""
-  mirrored = Segment { text: "Olive Oil", cut: :start, minimum: each(4, 5) }
-  expect line([mirrored], 6) == "…e Oil" and line([mirrored], 5) == ""
-}
-
-test "a wording whose minimum ends on a space is passed over if the step doesn't fit" {
-  oil = Segment { text: "Olive Oil", shorter: ["O. Oil"], cut: :end, minimum: 3 }
-  expect shrinking(oil, 6) == ["O. Oil", "O. O…", "Oli…", "", "", ""]
 }
 
 test "a line break is a space, at any width and for every rule" {
@@ -353,20 +188,10 @@ test "tabs, the separator and the ellipsis are left as they were given" {
   expect line([plain("a\tb", 1), cuttable("cde", :end)], 4, "\r\n", "\n") == "a\tb\r\ncd\n"
 }
 
-test "tabs and escapes that have some width are characters like any other" {
-  expect fit([cuttable("a\n\tbcd", :end)], 5, graphemes, _ => 1) == "a \tb…"
-  expect fit([cuttable("\u{1b}[1mbold\u{1b}[0m", :end)], 9, graphemes, _ => 1) == "\u{1b}[1mbold…"
-}
-
 test "a bare accent is measured in its own segment, and not with the separator before it" {
   segments = [plain("a"), plain("\u{301}b")]
   expect fit(segments, 4, graphemes, _ => 1) == "a \u{301}b"
   expect fit(segments, 3, graphemes, _ => 1) == "a"
-}
-
-test "a text that's no wider than its cut stays whole" {
-  expect line([cuttable("ab", :end), cuttable("wxyz", :end)], 7, ellipsis: "...") == "ab wxyz"
-  expect line([cuttable("ab", :end), cuttable("wxyz", :end)], 5) == "ab w…"
 }
 
 test "a whole wording is preferred to a cut, and the narrowest is cut first" {
@@ -432,44 +257,6 @@ test "the share that the neediest equal can't use isn't divided, so the others e
 
 test "when an equal is dropped, the others get its room" {
   expect line([cuttable("abcdefgh", :end), plain("12:30")], 7) == "abcdef…"
-}
-
-test "a cut in the middle keeps its minimum on each side" {
-  branch = Segment { text: "feature/autumn-menu", cut: :middle, minimum: 3 }
-  expect [8, 7, 6].map(width => line([branch], width)) == ["feat…enu", "fea…enu", ""]
-}
-
-test "a wording that's too short for the minimum is passed over, and the next wider is cut" {
-  station = Segment { text: "Tokyo Station", shorter: ["東京駅"], cut: :end, minimum: 3 }
-  expect shrinking(station, 6) == ["東京駅", "Toky…", "Tok…", "", "", ""]
-}
-
-test "a minimum never rules out a whole text or wording" {
-  minimum = each(4, 10, Int.max_value())
-  day = Segment { text: "Wednesday", shorter: ["Wed"], cut: :end, minimum }
-  expect [9, 8, 3, 2].map(width => line([day], width)) == ["Wednesday", "Wed", "Wed", ""]
-}
-
-test "characters with no width don't count towards the minimum, and nor does the ellipsis" {
-  segment = Segment { text: "a\u{200b}bcdef", cut: :end, minimum: 3 }
-  expect line([segment], 4) == "a\u{200b}bc…" and line([segment], 3) == ""
-  mirrored = Segment { text: "fedcb\u{200b}a", cut: :start, minimum: 3 }
-  expect line([mirrored], 4) == "…cb\u{200b}a" and line([mirrored], 3) == ""
-}
-
-test "a minimum counts characters, and not columns or bytes" {
-  expect shrinking(Segment { text: "日本語です", cut: :start, minimum: 2 }, 5)
-    == ["…です", "", "", "", ""]
-}
-
-test "a minimum below 1 is 1" {
-  segment = Segment { text: "abcde", cut: :end, minimum: each(1, 0, -1, Int.min_value()) }
-  expect shrinking(segment, 3) == ["ab…", "a…", ""]
-}
-
-test "an equal is dropped before another goes below its minimum" {
-  segments = [Segment { text: "abcdefgh", cut: :end, minimum: 4 }, cuttable("stuvwxyz", :end)]
-  expect line(segments, 8) == "abcd… s…" and line(segments, 7) == "abcdef…"
 }
 
 test "a status bar's path is the first to shrink and the last to go" {
@@ -568,7 +355,6 @@ test "room that a higher priority can't use passes to the next" {
     == ["a… Wednesday", "abcdef… Wed", "a… Wed", "ab… W"]
 }
 
-// These would run out of time if the work grew with the square of the input.
 test "a very long text is cut" {
   text = "e\u{301}".repeat(100_000)
   half = "e\u{301}".repeat(25_000)
