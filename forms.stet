@@ -1,4 +1,6 @@
 // The forms in which one segment can be shown.
+part proofs/forms
+
 import ./cuts { Minimum, Place }
 import ./phrase { Character, Phrase, Width }
 
@@ -17,13 +19,13 @@ pub fn Forms.narrowest(self) -> Phrase {
   claim @allows(result) and @is_narrowest(result)
 
   wordings = @wordings()
-  var best: Phrase = wordings[0].phrase
+  var best: Phrase = wordings[0]
   place = @cut else return best
   for at, wording in wordings {
-    invariant @allows(best) and best.width <= wordings[0].phrase.width
-    invariant every earlier in 0..at { @cuts_are_wider(wordings[earlier].phrase, best.width - 1) }
+    invariant @allows(best) and best.width <= wordings[0].width
+    invariant every earlier in 0..at { @cuts_are_wider(wordings[earlier], best.width - 1) }
 
-    cut = cuts.narrowest(wording.phrase, place, @minimum, @ellipsis) else continue
+    cut = cuts.narrowest(wording, place, @minimum, @ellipsis) else continue
     if cut.width < best.width { best = cut }
   }
 
@@ -48,11 +50,9 @@ pub fn Forms.best_within(self, room: Width) -> Phrase? {
   place = try @cut
   wordings = @wordings()
   for at, wording in wordings {
-    invariant every earlier in 0..at { @cuts_are_wider(wordings[earlier].phrase, room) }
+    invariant every earlier in 0..at { @cuts_are_wider(wordings[earlier], room) }
 
-    if cuts.widest_within(wording.phrase, place, @minimum, @ellipsis, room) is some(cut) {
-      return cut
-    }
+    if cuts.widest_within(wording, place, @minimum, @ellipsis, room) is some(cut) { return cut }
   }
 
   none
@@ -60,80 +60,41 @@ pub fn Forms.best_within(self, room: Width) -> Phrase? {
 
 // Returns the text and the wordings that are narrower than it, starting with the narrowest. Those
 // that are equally wide stay in the caller's order.
-fn Forms.wordings(self) -> List<Wording> {
-  claim result.size > 0 and every wording in result { @is_wording(wording.phrase) }
+fn Forms.wordings(self) -> List<read Phrase> {
+  claim result.size > 0 and every wording in result { @is_wording(wording) }
   claim every wording: Phrase {
     if @is_wording(wording) {
-      any each in result { identical(each.phrase, wording) }
+      any each in result { identical(each, wording) }
     }
   }
 
   claim every at in 0..result.size {
-    every earlier in 0..at { result[earlier].phrase.width <= result[at].phrase.width }
+    every earlier in 0..at { result[earlier].width <= result[at].width }
   }
 
   claim every at in 0..result.size {
     every other: Phrase {
-      if @is_wording(other) and @precedes(other, result[at].phrase) {
-        any earlier in 0..at { identical(result[earlier].phrase, other) }
+      if @is_wording(other) and @precedes(other, result[at]) {
+        any earlier in 0..at { identical(result[earlier], other) }
       }
     }
   }
 
-  var wordings = List<Wording>()
-  for position, phrase in @shorter {
-    invariant every each in wordings {
-      0 <= each.position < position
-        and identical(each.phrase, @shorter[each.position])
-        and each.phrase.width < @full.width
-    }
+  // This isn't a `filter`, which would copy each wording's characters.
+  var wordings = List<read Phrase>()
+  for at, wording in @shorter {
+    invariant identical(wordings, narrower_than(@shorter[..at], @full.width))
 
-    invariant every at in 0..wordings.size {
-      every earlier in 0..at { wordings[earlier].position < wordings[at].position }
-    }
-
-    invariant every at in 0..position {
-      if @shorter[at].width < @full.width {
-        any each in wordings { each.position == at }
-      }
-    }
-
-    if phrase.width < @full.width { wordings.push(Wording { phrase, position }) }
+    if wording.width < @full.width { wordings.push(wording) }
   }
 
-  wordings.push(Wording { phrase: @full, position: @shorter.size })
-  spec listed = wordings
-  prove every at in 0..listed.size {
-    every earlier in 0..at { listed[earlier].position < listed[at].position }
-  }
-
-  wordings.sort_by(wording => wording.phrase.width)
-  prove every at in 0..wordings.size {
-    every earlier in 0..at {
-      if wordings[earlier].phrase.width == wordings[at].phrase.width {
-        wordings[earlier].position < wordings[at].position
-      }
-    }
-  }
-
-  prove every each in wordings {
-    (each.position == @shorter.size and identical(each.phrase, @full))
-      or (0 <= each.position < @shorter.size
-        and identical(each.phrase, @shorter[each.position])
-        and each.phrase.width < @full.width)
-  }
-
-  prove every at in 0..@shorter.size {
-    if @shorter[at].width < @full.width {
-      any each in wordings { each.position == at }
-    }
-  }
-
+  spec unsorted = wordings
+  wordings.sort_by(wording => wording.width)
+  prove are_ties_in_order(wordings, unsorted)
+  proof ties_keep_callers_order(wordings, unsorted, @shorter, @full.width)
+  wordings.push(@full)
   wordings
 }
-
-// A wording, and where the caller listed it.
-type Wording { phrase: read Phrase, position: Int }
 
 // Whether the caller offered `form`: the text or a narrower wording, either whole or with an
 // ellipsis in the place that the caller allowed, keeping at least the minimum. This says nothing
