@@ -6,7 +6,7 @@ part proofs/layout
 
 import ./forms { Forms }
 import ./phrase { Phrase, TextWidth, Width, cost_of, join, joined }
-import ./rules { are_allowed }
+import ./rules { are_allowed, whole_line_fits }
 
 // Fits the segments into one line.
 pub fn line(take segments: List<Forms>, width: Int, separator: Phrase) -> Phrase {
@@ -27,8 +27,7 @@ pub fn line(take segments: List<Forms>, width: Int, separator: Phrase) -> Phrase
   }
 
   // A line that already fits comes back unchanged.
-  claim if given.sum(segment => segment.full.width + separator.width) - separator.width <= width
-      and width >= 0 {
+  claim if width >= 0 and whole_line_fits(given, width, separator.width) {
     result.characters == joined(given.map(segment => some(segment.full)), separator)
   }
 
@@ -41,8 +40,10 @@ pub fn line(take segments: List<Forms>, width: Int, separator: Phrase) -> Phrase
   join(arrange(segments, width, separator.width), separator)
 }
 
+// This only decides whether the empty segments go. `find_level` could tell that too, but it would
+// find narrowest forms and sort to do so.
 fn is_too_long(segments: [Forms], width: Int, gap: TextWidth) -> Bool {
-  claim result == (segments.sum(segment => segment.full.width + gap) > width + gap)
+  claim result == not whole_line_fits(segments, width, gap)
 
   // This stops as soon as it knows, since the total for all of the segments might overflow.
   var spare: Width = width + gap
@@ -59,7 +60,7 @@ fn arrange(segments: [Forms], width: Int, gap: TextWidth) -> List<Phrase?> {
   claim result.size == segments.size
   claim cost_of(result, gap) <= max(width, 0) + gap
   claim rules.are_kept(result, segments, width, gap)
-  claim if width >= 0 and segments.sum(segment => segment.full.width + gap) <= width + gap {
+  claim if width >= 0 and whole_line_fits(segments, width, gap) {
     identical(result, segments.map(segment => some(segment.full)))
   }
 
@@ -211,13 +212,14 @@ fn Layout.widen(edit self, at: Int, segment: Forms, extra: Width) {
   @parts[at] = form
 }
 
-// Returns the lowest level at which the reserved forms fit, or none if everything fits in full.
+// Returns the lowest level at which the reserved forms fit, or none if the whole line fits. A line
+// that `is_too_long` refused may fit here, since it has lost its empty segments.
 fn find_level(segments: [Forms], budget: Budget, gap: TextWidth) -> Int? {
   claim if result is some(level) {
     has_room_at(level, segments, budget, gap) and has_no_room_at(level - 1, segments, budget, gap)
   }
 
-  claim (result is none) == (segments.sum(segment => segment.full.width + gap) <= budget)
+  claim (result is none) == whole_line_fits(segments, budget - gap, gap)
 
   ranked = charges_for(segments, gap).sorted_by(charge => charge.rank)
   var total: Width = 0

@@ -6,13 +6,18 @@
 import ./forms { Forms }
 import ./phrase { Phrase, cost_of }
 
+// Whether there's room for every segment in full, with the separators between them.
+pub spec fn whole_line_fits(segments: [Forms], width: Int, gap: Int) -> Bool {
+  segments.sum(segment => segment.full.width + gap) <= width + gap
+}
+
 // The segments that the rules below are about. If the line is too long, the empty ones aren't.
 pub spec fn contenders(segments: [Forms], width: Int, gap: Int) -> [Forms] {
   claim every segment in result {
     any given in segments { identical(segment, given) }
   }
 
-  if segments.sum(segment => segment.full.width + gap) <= width + gap { return segments }
+  if whole_line_fits(segments, width, gap) { return segments }
   segments.filter(segment => segment.full.bytes().size > 0)
 }
 
