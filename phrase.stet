@@ -1,5 +1,7 @@
 // Text that has been split into displayed characters and measured. The rest of the package only
 // handles whole Characters, so it has no way to split one.
+part proofs/phrase
+
 import ./breaks { is_one_line }
 
 // A total of characters' widths. It has 128 bits so that no widths that a caller gives overflow it.
@@ -134,23 +136,3 @@ pub spec fn joined(parts: [Phrase?], separator: Phrase) -> [Character] {
 }
 
 pub spec fn Phrase.bytes(self) -> [u8] { @characters.flat_map(character => character.text.bytes) }
-
-// If no part is missing, joining the phrases is the same as joining their texts.
-pub proof fn joining_all(parts: [Phrase?], separator: Phrase, texts: [[u8]]) {
-  require parts.size == texts.size
-  require every at, part in parts { part is some(phrase) and phrase.bytes() == texts[at] }
-  claim joined(parts, separator).flat_map(character => character.text.bytes)
-    == texts.join(separator.bytes())
-
-  if parts.size > 0 {
-    joining_all(parts[..parts.size - 1], separator, texts[..texts.size - 1])
-  }
-}
-
-// A text has a line break just if one of its characters does.
-pub proof fn breaks_are_in_characters(characters: [Character]) {
-  claim is_one_line(characters.flat_map(character => character.text.bytes))
-    == every character in characters { is_one_line(character.text) }
-
-  if characters.size > 0 { breaks_are_in_characters(characters[1..]) }
-}
