@@ -90,7 +90,7 @@ fn Forms.wordings(self) -> List<read Phrase> {
 
   spec unsorted = wordings
   wordings.sort_by(wording => wording.width)
-  prove are_ties_in_order(wordings, unsorted)
+  prove are_ties_in_order(wordings, unsorted)  // The sort is stable.
   proof ties_keep_callers_order(wordings, unsorted, @shorter, @full.width)
   wordings.push(@full)
   wordings

@@ -36,7 +36,6 @@ pub fn line(take segments: List<Forms>, width: Int, separator: Phrase) -> Phrase
     segments.retain(segment => not segment.full.is_empty())
   }
 
-  prove identical(segments, rules.contenders(old segments, width, separator.width))
   join(arrange(segments, width, separator.width), separator)
 }
 

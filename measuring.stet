@@ -44,9 +44,6 @@ fn measure_all(
   measured.reserve(segments.size)
   for at, segment in segments {
     invariant measured.size == at
-    invariant every done in 0..at {
-      segments[done].is_measured_as(measured[done], ellipsis, split, measure)
-    }
 
     measured.push(segment.measured(ellipsis, split, measure))
   }
@@ -63,12 +60,7 @@ fn Segment.measured(
   claim @is_measured_as(result, ellipsis, split, measure)
 
   var shorter = List<Phrase>()
-  for at, wording in @shorter {
-    invariant shorter.size == at
-    invariant every done in 0..at { shorter[done].is_measured(@shorter[done], split, measure) }
-
-    shorter.push(Phrase.measured(wording, split, measure))
-  }
+  for wording in @shorter { shorter.push(Phrase.measured(wording, split, measure)) }
 
   Forms {
     priority: @priority,

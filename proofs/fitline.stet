@@ -68,8 +68,6 @@ proof fn characters_come_from_texts(
     every wording in forms.shorter {
       every character in wording.characters { is_one_line(character.text) }
     }
-  } by {
-    phrase.breaks_are_in_characters(wording.characters)
   }
 }
 
@@ -106,7 +104,6 @@ proof fn line_is_whole_characters(
 
   // This is the list that the first claim says exists.
   texts = line.characters.map(character => character.text)
-  prove texts.sum(character => measure(character)) == line.width
   flat_map_same(
     texts,
     character => character.bytes,

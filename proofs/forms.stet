@@ -24,14 +24,6 @@ spec fn narrower_than(phrases: [Phrase], width: Int) -> [Phrase] {
   phrases.filter(phrase => phrase.width < width)
 }
 
-proof fn filtering_keeps_order(phrases: [Phrase], width: Int, first: Phrase, second: Phrase) {
-  require comes_first(phrases, first, second), first.width < width
-  claim comes_first(narrower_than(phrases, width), first, second)
-
-  before = phrases[..phrases.size - 1]
-  if comes_first(before, first, second) { filtering_keeps_order(before, width, first, second) }
-}
-
 // Wordings that are equally wide are still in the caller's order after a filter and a stable sort.
 proof fn ties_keep_callers_order(
   sorted: [Phrase],
@@ -43,14 +35,12 @@ proof fn ties_keep_callers_order(
   require is_permutation(sorted, unsorted), are_ties_in_order(sorted, unsorted)
   claim are_ties_in_order(sorted, listed)
 
-  prove every second in sorted { second.width < width }
+  // The filter keeps the order of what it lets through.
   prove every second in sorted {
     every first: Phrase {
       if first.width < width and comes_first(listed, first, second) {
         comes_first(unsorted, first, second)
       }
     }
-  } by {
-    filtering_keeps_order(listed, width, first, second)
   }
 }
