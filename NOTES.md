@@ -29,7 +29,6 @@
 
 ## Other rules
 - When equals share room, their shares round up. Of two that need as much, the earlier chooses first.
-- Of wordings that fit and are equally wide, the one that I listed first is shown.
 - A cut in the middle gives each step to the side that's narrower so far, or to the start if they're
   equal. If that step doesn't fit, the other side gets the room.
 - Invisible characters that touch a kept letter stay on its side of the ellipsis.
