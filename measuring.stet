@@ -38,8 +38,8 @@ fn measure_all(
     segment.is_measured_as(result[at], ellipsis, split, measure)
   }
 
-  // This and the loop in `measured` aren't a `map`, since the proof would then fail for a `split`
-  // such as the one in demo/terminal.stet.
+  // This isn't a `map`, since that's slow to prove, and callers prove it again for their own
+  // `split`.
   var measured = List<Forms>()
   measured.reserve(segments.size)
   for at, segment in segments {
@@ -59,9 +59,7 @@ fn Segment.measured(
 ) -> Forms {
   claim @is_measured_as(result, ellipsis, split, measure)
 
-  var shorter = List<Phrase>()
-  for wording in @shorter { shorter.push(Phrase.measured(wording, split, measure)) }
-
+  shorter = @shorter.map(wording => Phrase.measured(wording, split, measure))
   Forms {
     priority: @priority,
     keep_priority: max(@keep_priority else @priority, @priority),
